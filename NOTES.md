@@ -1,0 +1,31 @@
+# Notes
+
+## Open questions about the spec
+
+1. **Does "no bit outside the bounding set enters permitted from the file" cover the file's
+   inheritable set?** On Linux it doesn't. A capability in the thread's inheritable set becomes
+   permitted if the file's inheritable set has it too, or if the thread is root, whatever the
+   bounding set says. Masking it would tell someone that a service lacks a capability that it really
+   holds. So "from the file" is read as "from the file's permitted set", and the report has a
+   warning whenever a permitted capability is outside the bounding set.
+2. **Should a setuid or setgid bit that changes no id clear ambient?** The spec says "whenever", as
+   does the formula in capabilities(7), so it does. Linux itself goes by the ids, and keeps ambient
+   when, say, a user runs their own setuid file. There the prediction can be too small, so the
+   report has a warning whenever one of those bits alone clears an ambient capability.
+3. **What if the exec can't happen?** The spec is silent. Linux fails it with EPERM if the file's
+   effective flag is set and the thread can't get all of the file's permitted set, even for root.
+   The tool says so, and gives no sets.
+
+## Rules that must always hold
+
+1. The packed version gives the same answer as the reference, on every input.
+2. A file that's setuid, setgid or carries capabilities leaves me no ambient capabilities.
+3. Every ambient capability is also permitted and inheritable.
+4. My effective set is either my new permitted set or my new ambient set.
+5. A file can't hand me a capability outside my bounding set. I can only have one after exec if it
+   was already in my own inheritable set.
+6. The rule that's given for a bit never contradicts the set that's printed.
+
+## Other rules
+
+- Where the spec is silent, the rules are those of capabilities(7).
