@@ -1,0 +1,51 @@
+// What goes into an exec, and what comes out. The reference and packed versions share these types,
+// and none of their rules.
+import ./capabilities { Mask, is_subset }
+
+pub type UserId = u32
+
+pub const root: UserId = 0
+
+// SECBIT_NOROOT, the only secure-bit that changes what an exec grants.
+pub const noroot: u32 = 1
+
+pub type SetName = permitted | effective | inheritable | bounding | ambient
+
+pub data Sets {
+  permitted: Mask = 0,
+  effective: Mask = 0,
+  inheritable: Mask = 0,
+  bounding: Mask = 0,
+  ambient: Mask = 0,
+}
+
+pub fn Sets.get(self, name: SetName) -> Mask {
+  match name {
+    :permitted => @permitted
+    :effective => @effective
+    :inheritable => @inheritable
+    :bounding => @bounding
+    :ambient => @ambient
+  }
+}
+
+// Linux never lets a thread's sets break these conditions.
+pub data Thread { sets: Sets, real_user: UserId, effective_user: UserId, secure_bits: u32 = 0 }
+  where is_subset(sets.effective, sets.permitted),
+    is_subset(sets.ambient, sets.permitted & sets.inheritable)
+
+// A file's effective "set" is a single flag.
+pub data FileCapabilities { permitted: Mask = 0, inheritable: Mask = 0, is_effective: Bool = false }
+
+pub data File {
+  // A file with empty sets still carries capabilities, which isn't the same as none.
+  capabilities: FileCapabilities? = none,
+  owner: UserId = root,
+  is_setuid: Bool = false,
+  is_setgid: Bool = false,
+}
+
+pub data Exec { thread: Thread, file: File }
+
+// A refused exec fails with EPERM, because the file needs the capabilities that are missing.
+pub type Outcome = runs(Sets) | refused(missing: Mask)
