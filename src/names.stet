@@ -1,0 +1,118 @@
+// Capabilities and secure-bits as people write them.
+import ./capabilities { Capability, Mask, has, only }
+
+// Both lists are in the order of their bits, as in <linux/capability.h> and <linux/securebits.h>.
+const capability_names: List<Text> = """
+  chown dac_override dac_read_search fowner fsetid kill setgid setuid setpcap linux_immutable
+  net_bind_service net_broadcast net_admin net_raw ipc_lock ipc_owner sys_module sys_rawio
+  sys_chroot sys_ptrace sys_pacct sys_admin sys_boot sys_nice sys_resource sys_time sys_tty_config
+  mknod lease audit_write audit_control setfcap mac_override mac_admin syslog wake_alarm
+  block_suspend audit_read perfmon bpf checkpoint_restore
+  """.words()
+  .map(word => "{word}")
+
+const secure_bit_names: List<Text> = """
+  noroot noroot_locked no_setuid_fixup no_setuid_fixup_locked keep_caps keep_caps_locked
+  no_cap_ambient_raise no_cap_ambient_raise_locked
+  """.words()
+  .map(word => "{word}")
+
+// Every capability that has a name, which is what "all" means.
+pub const all_named: Mask = (u64(1) << capability_names.size) - 1
+
+// A capability with no name goes by its number, as in cap_41.
+fn capability_name(capability: Capability) -> Text {
+  capability_names.get(capability) else "cap_{capability}"
+}
+
+pub fn list(mask: Mask) -> List<Text> {
+  var names = List<Text>()
+  for capability in 0..64 {
+    if has(mask, capability) { names.push(capability_name(capability)) }
+  }
+
+  names
+}
+
+// Reads one item of a list, in lower case.
+fn read_item(item: Str) -> Mask? {
+  if item == "none" { return 0 }
+  if item == "all" { return all_named }
+  if item.strip_prefix("0x") is some(digits) { return read_hex(digits) }
+
+  // /proc/PID/status prints 16 digits with no 0x. Any shorter number could be a mask or a
+  // capability's number, so it's refused.
+  if item.size == 16 and read_hex(item) is some(mask) { return mask }
+  if item.strip_prefix("cap_") is some(rest) and rest.parse_digits(10) is some(number) {
+    return only(try Capability.of(number))
+  }
+
+  only(try Capability.of(try capability_names.find(item.trim_prefix("cap_"))))
+}
+
+fn read_hex(digits: Str) -> u64? {
+  if digits.is_empty() { return none }
+  var value: u64 = 0
+  for digit in digits.bytes {
+    value = (try value.checked_mul(16)) | u64(try digit.to_digit(16))
+  }
+
+  value
+}
+
+// A set of capabilities on the command line. It's a list that's read from left to right, in which a
+// minus takes an item away, as in all,-sys_admin.
+pub data CapabilityList { mask: Mask }
+
+pub CapabilityList is Shown {
+  fn text(self) -> Text {
+    if @mask == 0 { "none" } else { list(@mask).join(",") }
+  }
+}
+
+pub CapabilityList is FromText {
+  misfit = "must be capability names with commas, a hex mask such as 0x3000, all or none"
+
+  fn read(text: Str) -> CapabilityList? {
+    var mask: Mask = 0
+    for item in text.lower_ascii().split(',') {
+      if item.strip_prefix("-") is some(removed) {
+        mask &= ~(try read_item(removed))
+      } else {
+        mask |= try read_item(item)
+      }
+    }
+
+    CapabilityList { mask }
+  }
+}
+
+// The secure-bits on the command line, as a number or a list of names.
+pub data SecureBits { bits: u32 }
+
+pub SecureBits is Shown {
+  fn text(self) -> Text { "0x{@bits.hex(1)}" }
+}
+
+pub SecureBits is FromText {
+  misfit = "must be a 32-bit number, or names with commas, such as noroot,noroot_locked"
+
+  fn read(text: Str) -> SecureBits? {
+    lower = text.lower_ascii()
+    if lower == "none" { return SecureBits { bits: 0 } }
+    number = if lower.strip_prefix("0x") is some(digits) {
+      read_hex(digits)
+    } else {
+      lower.to_u64()
+    }
+
+    if number is some(value) { return SecureBits { bits: try u32.of(value) } }
+
+    var bits: u32 = 0
+    for item in lower.split(',') {
+      bits |= u32(1) << try secure_bit_names.find(item.trim_prefix("secbit_"))
+    }
+
+    SecureBits { bits }
+  }
+}
