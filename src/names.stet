@@ -66,7 +66,7 @@ pub data CapabilityList { mask: Mask }
 
 pub CapabilityList is Shown {
   fn text(self) -> Text {
-    if @mask == 0 { "none" } else { list(@mask).join(",") }
+    if @mask == 0 { "none" } else if @mask == all_named { "all" } else { list(@mask).join(",") }
   }
 }
 

@@ -1,0 +1,83 @@
+// The command line.
+import cli
+import ./capabilities { is_subset }
+import ./exec { Exec, File, FileCapabilities, Sets, Thread, UserId, root }
+import ./names { CapabilityList, SecureBits }
+
+// Predicts the capabilities that a Linux thread holds after exec.
+pub type Command =
+  | predict(PredictOptions)  // print the five sets after an exec
+
+pub Command is cli.Cli
+
+const no_capabilities = CapabilityList { mask: 0 }
+
+pub data PredictOptions {
+  uid: UserId,  // the thread's real user id
+  euid: UserId?,  // its effective user id, if that's different
+  permitted: CapabilityList = no_capabilities,  // its permitted set, as in net_raw,kill or 0x2020
+  effective: CapabilityList = no_capabilities,  // its effective set
+  inheritable: CapabilityList = no_capabilities,  // its inheritable set
+  bounding: CapabilityList = CapabilityList { mask: names.all_named },  // its bounding set
+  ambient: CapabilityList = no_capabilities,  // its ambient set
+  secure_bits: SecureBits = SecureBits { bits: 0 },  // its secure-bits, as in noroot or 0x2f
+  file_permitted: CapabilityList?,  // the file's permitted set
+  file_inheritable: CapabilityList?,  // the file's inheritable set
+  file_effective: Bool,  // the file's effective flag is set
+  setuid: UserId?,  // the file is setuid, and this user id owns it
+  setgid: Bool,  // the file is setgid
+}
+  where is_subset(effective.mask, permitted.mask), "--effective has to be within --permitted",
+    is_subset(ambient.mask, permitted.mask & inheritable.mask),
+    "--ambient has to be within both --permitted and --inheritable"
+
+pub PredictOptions is cli.Cli {
+  uid as "--uid ID",
+  euid as "--euid ID",
+  permitted as "--permitted SET",
+  effective as "--effective SET",
+  inheritable as "--inheritable SET",
+  bounding as "--bounding SET",
+  ambient as "--ambient SET",
+  secure_bits as "--secure-bits BITS",
+  file_permitted as "--file-permitted SET",
+  file_inheritable as "--file-inheritable SET",
+  setuid as "--setuid OWNER"
+}
+
+pub fn PredictOptions.exec(self) -> Exec {
+  sets = Sets {
+    permitted: @permitted.mask,
+    effective: @effective.mask,
+    inheritable: @inheritable.mask,
+    bounding: @bounding.mask,
+    ambient: @ambient.mask,
+  }
+
+  thread = Thread {
+    sets,
+    real_user: @uid,
+    effective_user: @euid else @uid,
+    secure_bits: @secure_bits.bits,
+  }
+
+  file = File {
+    capabilities: @file_capabilities(),
+    owner: @setuid else root,
+    is_setuid: @setuid is not none,
+    is_setgid: @setgid,
+  }
+
+  Exec { thread, file }
+}
+
+// Any of the three options means that the file carries capabilities, even with an empty set.
+fn PredictOptions.file_capabilities(self) -> FileCapabilities? {
+  if @file_permitted is none and @file_inheritable is none and not @file_effective { return none }
+
+  FileCapabilities {
+    permitted: @file_permitted?.mask else 0,
+    inheritable: @file_inheritable?.mask else 0,
+    is_effective: @file_effective,
+  }
+}
