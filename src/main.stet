@@ -12,7 +12,7 @@ const exit_output_lost: u8 = 3
 fn predict(exec: Exec) -> u8 {
   match packed.predict(exec) {
     :runs(after) => {
-      io.write_stdout(report.describe_sets(after))
+      io.write_stdout(report.describe_run(exec, after))
       0
     }
     :refused(missing) => {

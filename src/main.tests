@@ -43,6 +43,58 @@ test "each of the file's options reaches the prediction" with scenarios {
   })
 }
 
+test "the report gives the rule behind each bit" with scenarios {
+  thread = "--uid 1000 --permitted kill --inheritable kill --ambient kill --bounding all,-sys_admin"
+  expected = """
+    permitted    0x0000000000002000
+    effective    0x0000000000000000
+    inheritable  0x0000000000000020
+    bounding     0x000001ffffdfffff
+    ambient      0x0000000000000000
+
+    user ids: neither the real nor the new effective user is root
+
+    permitted
+      + permitted by the file, and in the bounding set
+          net_raw
+      - offered, but outside the bounding set
+          sys_admin
+      - inheritable in the thread, but not in the file
+          kill
+      - nothing grants it
+          all others
+
+    effective
+      - permitted, but not ambient, and the file has no effective flag
+          net_raw
+      - not in the new permitted set
+          all others
+
+    inheritable
+      + held before, and exec leaves this set alone
+          kill
+      - not held before, and exec never adds to this set
+          all others
+
+    bounding
+      - not held before, and exec never adds to this set
+          sys_admin
+      + held before, and exec leaves this set alone
+          all others
+
+    ambient
+      - cleared, since the file carries capabilities
+          kill
+      - not held before, and exec never adds to this set
+          all others
+
+    """
+  with_tool(() => {
+    expect run_command("predict {thread} --file-permitted net_raw,sys_admin")
+      == CommandResult { stdout: expected }
+  })
+}
+
 test "an exec that Linux would refuse exits with 1, and names what's missing" with scenarios {
   with_tool(() => {
     ran = run_command(

@@ -6,7 +6,7 @@ import ./names { CapabilityList, SecureBits }
 
 // Predicts the capabilities that a Linux thread holds after exec.
 pub type Command =
-  | predict(PredictOptions)  // print the five sets after an exec
+  | predict(PredictOptions)  // print the five sets after an exec, and the rule behind each bit
 
 pub Command is cli.Cli
 

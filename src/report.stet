@@ -1,15 +1,75 @@
 // The text that `predict` prints.
-import ./capabilities { Mask }
-import ./exec { SetName, Sets }
-import ./names { CapabilityList }
+import unicode/wrapping
+import ./capabilities { Mask, has, only }
+import ./exec { Exec, SetName, Sets }
+import ./names { all_named }
+import ./reference { Rule }
 
-pub fn describe_sets(after: Sets) -> Text {
+const line_width = 100
+const names_indent = "      "
+
+// The capabilities that one rule decides, in one set.
+data Group { rule: Rule, mask: Mask }
+
+// Prints the five sets, and then the rule behind each of their bits.
+pub fn describe_run(exec: Exec, after: Sets) -> Text {
   var text = ""
   for name in SetName.all {
     text.add("{name.name.pad_end(12)} 0x{after.get(name).hex(16)}\n")
   }
 
+  text.add("\nuser ids: {reference.root_rule(exec).reason}\n")
+  for name in SetName.all {
+    text.add("\n{name.name}\n{describe_groups(groups(exec, name))}")
+  }
+
   text
+}
+
+// A bit with no name is only worth explaining if some input has it. Otherwise it's in no set.
+fn worth_explaining(exec: Exec) -> Mask {
+  var mask = all_named
+  for name in SetName.all { mask |= exec.thread.sets.get(name) }
+  if exec.file.capabilities is some(file) { mask |= file.permitted | file.inheritable }
+  mask
+}
+
+// Returns a group for each rule that applies, with the smallest first.
+fn groups(exec: Exec, name: SetName) -> List<Group> {
+  explained = worth_explaining(exec)
+  var all_groups = Rule.all.map(rule => Group { rule, mask: 0 })
+  for capability in 0..64 {
+    if has(explained, capability) {
+      all_groups[Int(reference.rule(exec, name, capability))].mask |= only(capability)
+    }
+  }
+
+  all_groups
+    .filter(group => group.mask != 0)
+    .sorted_by(group => (group.mask & all_named).count_ones())
+}
+
+// The last group is the largest, so its named capabilities aren't spelled out.
+fn describe_groups(groups: [Group]) -> Text {
+  var text = ""
+  for at, group in groups {
+    members = if at < groups.size - 1 {
+      names.list(group.mask)
+    } else {
+      rest: List<Text> = [if group.mask & all_named == all_named { "all" } else { "all others" }]
+      rest + names.list(group.mask & ~all_named)
+    }
+
+    text.add("  {if group.rule.is_held { "+" } else { "-" }} {group.rule.reason}\n")
+    text.add(wrapped(members.join(", "), names_indent))
+  }
+
+  text
+}
+
+fn wrapped(text: Str, indent: Str) -> Text {
+  rows = wrapping.at_spaces(text, F64(line_width - indent.size), word => F64(word.size))
+  rows.map(row => "{indent}{row}\n").join("")
 }
 
 pub fn describe_refusal(missing: Mask) -> Text {
@@ -17,7 +77,6 @@ pub fn describe_refusal(missing: Mask) -> Text {
     exec fails with EPERM, and the thread keeps the sets that it had.
     The file's effective flag is set, so it needs all of its permitted set. These are outside the
     bounding set, and aren't inheritable in both the thread and the file:
-      {CapabilityList { mask: missing }}
-
+    {wrapped(names.list(missing).join(", "), "  ")}
     """
 }
