@@ -11,7 +11,7 @@
 2. **Should a setuid or setgid bit that changes no id clear ambient?** The spec says "whenever", as
    does the formula in capabilities(7), so it does. Linux itself goes by the ids, and keeps ambient
    when, say, a user runs their own setuid file. There the prediction can be too small, so the
-   report has a warning whenever one of those bits alone clears an ambient capability.
+   report has a warning whenever ambient is cleared only by a bit that may change no id.
 3. **What if the exec can't happen?** The spec is silent. Linux fails it with EPERM if the file's
    effective flag is set and the thread can't get all of the file's permitted set, even for root.
    The tool says so, and gives no sets.

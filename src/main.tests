@@ -95,6 +95,40 @@ test "the report gives the rule behind each bit" with scenarios {
   })
 }
 
+fn printed_warnings(arguments: Str) -> List<Text> {
+  ran = run_command("predict {arguments}")
+  expect ran.exit_code == 0
+  ran.stdout.split_text("\n\n")
+    .filter_map(part => part.strip_prefix("warning: ")?.replace("\n", " "))
+}
+
+test "a permitted capability outside the bounding set gets a warning" with scenarios {
+  thread = "--inheritable bpf --bounding all,-bpf"
+  warning = "the bounding set doesn't limit the thread's inheritable set, so these are permitted "
+    + "in spite of it: bpf"
+  with_tool(() => {
+    expect printed_warnings("{thread} --uid 0") == [warning]
+    expect printed_warnings("{thread} --uid 7 --file-inheritable bpf") == [warning]
+    expect printed_warnings("{thread} --uid 7 --file-permitted bpf").is_empty()
+  })
+}
+
+test "ambient that's cleared by a bit that may change no id gets a warning" with scenarios {
+  thread = "--uid 7 --permitted kill --inheritable kill"
+  warning = "if the setuid or setgid bit changes no id, Linux keeps the ambient set, and these "
+    + "stay permitted and effective: kill"
+  with_tool(() => {
+    for file in ["--setuid 7", "--euid 8 --setuid 8", "--setgid"] {
+      expect printed_warnings("{thread} --ambient kill {file}") == [warning]
+      expect printed_warnings("{thread} {file}").is_empty()
+    }
+
+    for file in ["", "--setuid 8", "--setuid 8 --setgid", "--setgid --file-effective"] {
+      expect printed_warnings("{thread} --ambient kill {file}".trim()).is_empty()
+    }
+  })
+}
+
 test "an exec that Linux would refuse exits with 1, and names what's missing" with scenarios {
   with_tool(() => {
     ran = run_command(

@@ -18,12 +18,43 @@ pub fn describe_run(exec: Exec, after: Sets) -> Text {
     text.add("{name.name.pad_end(12)} 0x{after.get(name).hex(16)}\n")
   }
 
+  for warning in warnings(exec, after) { text.add("\n{wrapped("warning: {warning}", "")}") }
+
   text.add("\nuser ids: {reference.root_rule(exec).reason}\n")
   for name in SetName.all {
     text.add("\n{name.name}\n{describe_groups(groups(exec, name))}")
   }
 
   text
+}
+
+// The two results that could mislead someone who relies on them. NOTES.md has a question on each.
+fn warnings(exec: Exec, after: Sets) -> List<Text> {
+  var found = List<Text>()
+  unbounded = after.permitted & ~after.bounding
+  if unbounded != 0 {
+    found.push(
+      "the bounding set doesn't limit the thread's inheritable set, so these are permitted in "
+        + "spite of it: {names.list(unbounded).join(", ")}"
+    )
+  }
+
+  if linux_may_keep_ambient(exec) {
+    found.push(
+      "if the setuid or setgid bit changes no id, Linux keeps the ambient set, and these stay "
+        + "permitted and effective: {names.list(exec.thread.sets.ambient).join(", ")}"
+    )
+  }
+
+  found
+}
+
+// Group ids aren't an input, so any setgid bit may be one that changes nothing.
+fn linux_may_keep_ambient(exec: Exec) -> Bool {
+  Exec { thread, file } = exec
+  is_own_file = file.owner == thread.real_user or file.owner == thread.effective_user
+  may_change_no_id = if file.is_setuid { is_own_file } else { file.is_setgid }
+  thread.sets.ambient != 0 and file.capabilities is none and may_change_no_id
 }
 
 // A bit with no name is only worth explaining if some input has it. Otherwise it's in no set.
