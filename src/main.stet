@@ -1,6 +1,7 @@
 // execcaps: predicts the capabilities that a Linux thread holds after exec.
 import cli
 import io
+import ./bench
 import ./exec { Exec }
 import ./options { Command }
 import ./packed
@@ -25,6 +26,10 @@ fn predict(exec: Exec) -> u8 {
 fn run(command: Command) -> u8 {
   match command {
     :predict(given) => predict(given.exec())
+    :bench(given) => {
+      io.write_stdout(bench.run(given.count, given.seed))
+      0
+    }
   }
 }
 

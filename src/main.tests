@@ -157,3 +157,13 @@ test "a thread that can't exist, or a wrong option, exits with 2" with scenarios
     expect_usage_error("predict --uid 7 --bounding kill --bounding bpf", "was given twice")
   })
 }
+
+test "bench reports on both versions" with scenarios {
+  with_tool(() => {
+    ran = run_command("bench --count 3 --seed 9")
+    expect (ran.exit_code, ran.stderr) == (0, "")
+    expect ran.stdout.starts_with("execs: 3 from seed 9,")
+    expect ran.stdout.contains("\nreference ") and ran.stdout.contains("\npacked ")
+    expect_usage_error("bench --count 0", "--count")
+  })
+}

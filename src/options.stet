@@ -1,5 +1,6 @@
 // The command line.
 import cli
+import ./bench
 import ./capabilities { is_subset }
 import ./exec { Exec, File, FileCapabilities, Sets, Thread, UserId, root }
 import ./names { CapabilityList, SecureBits }
@@ -7,6 +8,7 @@ import ./names { CapabilityList, SecureBits }
 // Predicts the capabilities that a Linux thread holds after exec.
 pub type Command =
   | predict(PredictOptions)  // print the five sets after an exec, and the rule behind each bit
+  | bench(BenchOptions)      // time the packed version against the reference
 
 pub Command is cli.Cli
 
@@ -81,3 +83,10 @@ fn PredictOptions.file_capabilities(self) -> FileCapabilities? {
     is_effective: @file_effective,
   }
 }
+
+pub data BenchOptions {
+  count: bench.Count = 250_000,  // how many execs to generate
+  seed: u64 = 1,                 // the same seed gives the same execs
+}
+
+pub BenchOptions is cli.Cli

@@ -30,3 +30,5 @@ pub inline fn predict(exec: Exec) -> Outcome {
   effective = ambient | (permitted & (is_effective | (gets_all & becomes_root)))
   :runs(Sets { ..before, permitted, effective, ambient })
 }
+
+pub fn predict_all(execs: [Exec]) -> List<Outcome> { execs.map(exec => predict(exec)) }

@@ -143,3 +143,5 @@ pub fn predict(exec: Exec) -> Outcome {
     ambient: new_set(exec, :ambient),
   })
 }
+
+pub fn predict_all(execs: [Exec]) -> List<Outcome> { execs.map(exec => predict(exec)) }
