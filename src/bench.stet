@@ -2,7 +2,7 @@
 import random { Rng }
 import extra/timing
 import ./capabilities { Mask }
-import ./exec { Exec, File, FileCapabilities, Sets, Thread, UserId, root }
+import ./exec { Exec, File, Sets, Thread, UserId, root }
 import ./packed
 import ./reference
 
@@ -38,14 +38,13 @@ fn any_thread(edit rng: Rng) -> Thread {
 }
 
 fn any_file(edit rng: Rng) -> File {
-  capabilities = FileCapabilities {
-    permitted: sparse_mask(edit rng),
-    inheritable: sparse_mask(edit rng),
-    is_effective: rng.chance(0.5),
-  }
+  has_capabilities = rng.chance(0.4)
 
   File {
-    capabilities: if rng.chance(0.4) { capabilities } else { none },
+    has_capabilities,
+    permitted: if has_capabilities { sparse_mask(edit rng) } else { 0 },
+    inheritable: if has_capabilities { sparse_mask(edit rng) } else { 0 },
+    is_effective: has_capabilities and rng.chance(0.5),
     owner: any_user(edit rng),
     is_setuid: rng.chance(0.25),
     is_setgid: rng.chance(0.1),

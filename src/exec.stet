@@ -34,16 +34,17 @@ pub data Thread { sets: Sets, real_user: UserId, effective_user: UserId, secure_
   where is_subset(sets.effective, sets.permitted),
     is_subset(sets.ambient, sets.permitted & sets.inheritable)
 
-// A file's effective "set" is a single flag.
-pub data FileCapabilities { permitted: Mask = 0, inheritable: Mask = 0, is_effective: Bool = false }
-
+// The capabilities aren't an optional record, since unpacking one takes a branch that slows the
+// packed version by half.
 pub data File {
-  // A file with empty sets still carries capabilities, which isn't the same as none.
-  capabilities: FileCapabilities? = none,
+  has_capabilities: Bool = false,  // This can be true of a file whose sets are empty.
+  permitted: Mask = 0,
+  inheritable: Mask = 0,
+  is_effective: Bool = false,  // A file's effective "set" is a single flag.
   owner: UserId = root,
   is_setuid: Bool = false,
   is_setgid: Bool = false,
-}
+} where has_capabilities or (permitted == 0 and inheritable == 0 and not is_effective)
 
 pub data Exec { thread: Thread, file: File }
 

@@ -2,7 +2,7 @@
 import cli
 import ./bench
 import ./capabilities { is_subset }
-import ./exec { Exec, File, FileCapabilities, Sets, Thread, UserId, root }
+import ./exec { Exec, File, Sets, Thread, UserId, root }
 import ./names { CapabilityList, SecureBits }
 
 // Predicts the capabilities that a Linux thread holds after exec.
@@ -64,24 +64,18 @@ pub fn PredictOptions.exec(self) -> Exec {
   }
 
   file = File {
-    capabilities: @file_capabilities(),
+    has_capabilities: @file_permitted is not none
+      or @file_inheritable is not none
+      or @file_effective,
+    permitted: @file_permitted?.mask else 0,
+    inheritable: @file_inheritable?.mask else 0,
+    is_effective: @file_effective,
     owner: @setuid else root,
     is_setuid: @setuid is not none,
     is_setgid: @setgid,
   }
 
   Exec { thread, file }
-}
-
-// Any of the three options means that the file carries capabilities, even with an empty set.
-fn PredictOptions.file_capabilities(self) -> FileCapabilities? {
-  if @file_permitted is none and @file_inheritable is none and not @file_effective { return none }
-
-  FileCapabilities {
-    permitted: @file_permitted?.mask else 0,
-    inheritable: @file_inheritable?.mask else 0,
-    is_effective: @file_effective,
-  }
 }
 
 pub data BenchOptions {

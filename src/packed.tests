@@ -21,14 +21,15 @@ test "agrees with the reference on every kind of bit, user and file" {
   }
 
   // The last file asks for no more than it can get, so that it isn't refused.
-  capabilities: FileCapabilities? = each(
-    none,
-    FileCapabilities { permitted: offered, inheritable: inherited },
-    FileCapabilities { permitted: offered, inheritable: inherited, is_effective: true },
-    FileCapabilities { permitted: offered & bounding, inheritable: inherited, is_effective: true },
+  capable = File { has_capabilities: true, permitted: offered, inheritable: inherited }
+  base = each(
+    File {},
+    capable,
+    File { ..capable, is_effective: true },
+    File { ..capable, permitted: offered & bounding, is_effective: true },
   )
   file = File {
-    capabilities,
+    ..base,
     owner: each(0, 1000),
     is_setuid: each(false, true),
     is_setgid: each(false, true),

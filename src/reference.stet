@@ -1,7 +1,7 @@
 // The reference version. It takes one capability at a time, and finds the rule of capabilities(7)
 // that puts it in each set or keeps it out. It's written to be read, and isn't fast.
 import ./capabilities { Capability, Mask, has, only }
-import ./exec { Exec, FileCapabilities, Outcome, SetName, Sets, noroot, root }
+import ./exec { Exec, Outcome, SetName, Sets, noroot, root }
 
 // Why a capability is in a set after exec, or isn't.
 pub table Rule            | is_held: Bool | reason: Str {
@@ -44,17 +44,13 @@ pub fn root_rule(exec: Exec) -> RootRule {
   is_real_root = exec.thread.real_user == root
   if not is_real_root and new_user != root { return :not_root }
   if exec.thread.secure_bits & noroot != 0 { return :disabled }
-  if not is_real_root and exec.file.capabilities is not none { return :file_decides }
+  if not is_real_root and exec.file.has_capabilities { return :file_decides }
   if new_user == root { :effective_root } else { :real_root }
-}
-
-fn file_capabilities(exec: Exec) -> FileCapabilities {
-  exec.file.capabilities else FileCapabilities {}
 }
 
 fn ambient_rule(exec: Exec, capability: Capability) -> Rule {
   if not has(exec.thread.sets.ambient, capability) { return :absent }
-  if exec.file.capabilities is not none { return :cleared_by_capabilities }
+  if exec.file.has_capabilities { return :cleared_by_capabilities }
   if exec.file.is_setuid { return :cleared_by_setuid }
   if exec.file.is_setgid { return :cleared_by_setgid }
   :ambient_kept
@@ -71,7 +67,7 @@ fn permitted_rule(exec: Exec, capability: Capability) -> Rule {
 // Decides whether the file's own sets make the capability permitted.
 fn file_rule(exec: Exec, capability: Capability) -> Rule {
   before = exec.thread.sets
-  file = file_capabilities(exec)
+  file = exec.file
   is_offered = has(file.permitted, capability)
   file_inherits = has(file.inheritable, capability)
   thread_inherits = has(before.inheritable, capability)
@@ -87,7 +83,7 @@ fn file_rule(exec: Exec, capability: Capability) -> Rule {
 fn effective_rule(exec: Exec, capability: Capability) -> Rule {
   if not permitted_rule(exec, capability).is_held { return :not_permitted }
   if root_rule(exec) is :effective_root { return :root_effective }
-  if file_capabilities(exec).is_effective { return :file_effective }
+  if exec.file.is_effective { return :file_effective }
   if ambient_rule(exec, capability).is_held { :from_ambient } else { :not_raised }
 }
 
@@ -109,7 +105,7 @@ pub fn rule(exec: Exec, name: SetName, capability: Capability) -> Rule {
 // A file with the effective flag is assumed not to check what it got, so it needs all that it asks
 // for. Linux tests this before it gives root any special treatment.
 fn is_missing(exec: Exec, capability: Capability) -> Bool {
-  file = file_capabilities(exec)
+  file = exec.file
   file.is_effective and has(file.permitted, capability) and not file_rule(exec, capability).is_held
 }
 

@@ -17,7 +17,7 @@ fn exec_of(file: File, real_user: u32 = user, effective_user: u32 = user, bits: 
 }
 
 fn carrying(permitted: Mask = 0, inheritable: Mask = 0, is_effective: Bool = false) -> File {
-  File { capabilities: FileCapabilities { permitted, inheritable, is_effective } }
+  File { has_capabilities: true, permitted, inheritable, is_effective }
 }
 
 fn runs(permitted: Mask, effective: Mask, ambient: Mask) -> Outcome {

@@ -54,14 +54,13 @@ fn linux_may_keep_ambient(exec: Exec) -> Bool {
   Exec { thread, file } = exec
   is_own_file = file.owner == thread.real_user or file.owner == thread.effective_user
   may_change_no_id = if file.is_setuid { is_own_file } else { file.is_setgid }
-  thread.sets.ambient != 0 and file.capabilities is none and may_change_no_id
+  thread.sets.ambient != 0 and not file.has_capabilities and may_change_no_id
 }
 
 // A bit with no name is only worth explaining if some input has it. Otherwise it's in no set.
 fn worth_explaining(exec: Exec) -> Mask {
-  var mask = all_named
+  var mask = all_named | exec.file.permitted | exec.file.inheritable
   for name in SetName.all { mask |= exec.thread.sets.get(name) }
-  if exec.file.capabilities is some(file) { mask |= file.permitted | file.inheritable }
   mask
 }
 
