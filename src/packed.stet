@@ -1,5 +1,5 @@
 // The packed version, which decides all 64 capabilities at once.
-import ./capabilities { Mask }
+import ./capabilities { Mask, same_members_are_equal }
 import ./exec { Exec, Outcome, Sets, noroot, root }
 import ./reference
 
@@ -8,12 +8,13 @@ import ./reference
 inline fn all_if(condition: Bool) -> Mask { u64(0) -% u64(condition) }
 
 pub inline fn predict(exec: Exec) -> Outcome {
-  tested claim result == reference.predict(exec)
+  claim result == reference.predict(exec)
 
   Exec { thread, file } = exec
   before = thread.sets
   from_file = (file.permitted & before.bounding) | (file.inheritable & before.inheritable)
   missing = file.permitted & ~from_file & all_if(file.is_effective)
+  proof same_members_are_equal(missing, reference.missing_set(exec))
   if missing != 0 { return :refused(missing) }
 
   becomes_root = (if file.is_setuid { file.owner } else { thread.effective_user }) == root
@@ -23,7 +24,17 @@ pub inline fn predict(exec: Exec) -> Outcome {
   ambient = before.ambient & ~all_if(file.has_capabilities | file.is_setuid | file.is_setgid)
   permitted = from_file | ambient | ((before.bounding | before.inheritable) & all_if(gets_all))
   effective = ambient | (permitted & all_if(file.is_effective | (gets_all & becomes_root)))
-  :runs(Sets { ..before, permitted, effective, ambient })
+  after = Sets { ..before, permitted, effective, ambient }
+  proof same_members_are_equal(after.permitted, reference.new_set(exec, :permitted))
+  proof same_members_are_equal(after.effective, reference.new_set(exec, :effective))
+  proof same_members_are_equal(after.inheritable, reference.new_set(exec, :inheritable))
+  proof same_members_are_equal(after.bounding, reference.new_set(exec, :bounding))
+  proof same_members_are_equal(after.ambient, reference.new_set(exec, :ambient))
+  :runs(after)
 }
 
-pub fn predict_all(execs: [Exec]) -> List<Outcome> { execs.map(exec => predict(exec)) }
+pub fn predict_all(execs: [Exec]) -> List<Outcome> {
+  claim result == reference.predict_all(execs)
+
+  execs.map(exec => predict(exec))
+}
