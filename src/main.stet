@@ -1,4 +1,6 @@
 // execcaps: predicts the capabilities that a Linux thread holds after exec.
+must be proved
+
 import cli
 import io
 import ./bench
