@@ -54,6 +54,7 @@ fn any_file(edit rng: Rng) -> File {
 // The kinds of exec are mixed at random, so that the processor can't learn their order.
 pub fn generate(count: Count, seed: u64) -> List<Exec> {
   var rng = random.new(seed), execs = List<Exec>()
+  execs.reserve(count)  // A count that is too large for memory then fails at once.
   for _ in 0..count {
     execs.push(Exec { thread: any_thread(edit rng), file: any_file(edit rng) })
   }
@@ -79,7 +80,7 @@ pub fn run(count: Count, seed: u64) -> Text {
   })
 
   """
-    execs: {Int(count).with_commas()} from seed {seed}, of which {refused.with_commas()} are refused
+    execs: {Int(count).with_commas()} from seed {seed}, with {refused.with_commas()} refused
     both versions gave the same answers
     batches: {batches.size.with_commas()}, and each call predicts one
 
