@@ -29,3 +29,12 @@
 ## Other rules
 
 - Where the spec is silent, the rules are those of capabilities(7).
+- Of the secure-bits, only noroot changes a result. Any other of the 32 bits is accepted.
+- `all` is the 41 capabilities that have names, up to checkpoint_restore.
+- Bits 41 to 63 follow the same rules as the rest, though a kernel ignores those that it doesn't
+  know. The report only explains such a bit if some input has it.
+- If several rules would grant a bit, the report gives one. For permitted, the order is ambient, the
+  bounding set, and then the inheritable set.
+- A bare number such as `13` isn't a set, since it could be a mask or a capability's number.
+- An option that's given twice is an error.
+- If a bench's execs don't fit in memory, it exits with 102.
