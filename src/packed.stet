@@ -1,4 +1,5 @@
 // The packed version, which decides all 64 capabilities at once.
+import parallel
 import ./capabilities { Mask, same_members_are_equal }
 import ./exec { Exec, Outcome, Sets, noroot, root }
 import ./reference
@@ -33,8 +34,18 @@ pub inline fn predict(exec: Exec) -> Outcome {
   :runs(after)
 }
 
-pub fn predict_all(execs: [Exec]) -> List<Outcome> {
-  claim result == reference.predict_all(execs)
+// A shorter list isn't worth waking other cores for. bench's batches are shorter, so it times one.
+const min_parallel_execs = 16_384
 
-  execs.map(exec => predict(exec))
+// How many execs ahead to ask memory for.
+const prefetch_distance = 48
+
+pub fn predict_all(execs: [Exec]) -> List<Outcome> {
+  tested claim result == reference.predict_all(execs)
+
+  if execs.size < min_parallel_execs { return execs.map(exec => predict(exec)) }
+  parallel.filled_by(execs.size, at => {
+    execs.prefetch(at + prefetch_distance)
+    predict(execs[at])
+  })
 }

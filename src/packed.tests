@@ -1,3 +1,4 @@
+import ./bench
 import ./exec { File, Thread }
 
 // Across their 64 bits, these masks have every combination of six yes-or-no facts.
@@ -37,4 +38,9 @@ test "agrees with the reference on every kind of bit, user and file" {
 
   exec = Exec { thread, file }
   expect predict(exec) == reference.predict(exec)
+}
+
+test "a list that's long enough for several cores keeps its order" {
+  execs = bench.generate(min_parallel_execs + 1, 1)
+  expect predict_all(execs) == execs.map(exec => predict(exec))
 }
