@@ -1,5 +1,5 @@
 // The reference version. It takes one capability at a time, and finds the rule of capabilities(7)
-// that puts it in each set or keeps it out. It's written to be read, and isn't fast.
+// that puts it in each set or keeps it out.
 import ./capabilities { Capability, Mask, has, only }
 import ./exec { Exec, Outcome, SetName, Sets, noroot, root }
 
@@ -48,77 +48,112 @@ pub fn root_rule(exec: Exec) -> RootRule {
   if new_user == root { :effective_root } else { :real_root }
 }
 
-fn ambient_rule(exec: Exec, capability: Capability) -> Rule {
-  if not has(exec.thread.sets.ambient, capability) { return :absent }
-  if exec.file.has_capabilities { return :cleared_by_capabilities }
-  if exec.file.is_setuid { return :cleared_by_setuid }
-  if exec.file.is_setgid { return :cleared_by_setgid }
+// All that the rules need to know about an exec, to decide one capability.
+data Facts {
+  // Whether the capability is in each of the thread's sets before exec, and in the file's.
+  in_permitted: Bool,
+  in_inheritable: Bool,
+  in_bounding: Bool,
+  in_ambient: Bool,
+  in_file_permitted: Bool,
+  in_file_inheritable: Bool,
+
+  // These are the same for every capability.
+  file_has_capabilities: Bool,
+  file_is_effective: Bool,
+  file_is_setuid: Bool,
+  file_is_setgid: Bool,
+  root_gets_all: Bool,
+  root_is_effective: Bool,
+}
+
+fn Facts.of(exec: Exec, capability: Capability) -> Facts {
+  Exec { thread, file } = exec
+
+  Facts {
+    in_permitted: has(thread.sets.permitted, capability),
+    in_inheritable: has(thread.sets.inheritable, capability),
+    in_bounding: has(thread.sets.bounding, capability),
+    in_ambient: has(thread.sets.ambient, capability),
+    in_file_permitted: has(file.permitted, capability),
+    in_file_inheritable: has(file.inheritable, capability),
+    file_has_capabilities: file.has_capabilities,
+    file_is_effective: file.is_effective,
+    file_is_setuid: file.is_setuid,
+    file_is_setgid: file.is_setgid,
+    root_gets_all: root_rule(exec).gets_all,
+    root_is_effective: root_rule(exec) is :effective_root,
+  }
+}
+
+inline fn Facts.ambient_rule(self) -> Rule {
+  if not @in_ambient { return :absent }
+  if @file_has_capabilities { return :cleared_by_capabilities }
+  if @file_is_setuid { return :cleared_by_setuid }
+  if @file_is_setgid { return :cleared_by_setgid }
   :ambient_kept
 }
 
-fn permitted_rule(exec: Exec, capability: Capability) -> Rule {
-  if ambient_rule(exec, capability).is_held { return :from_ambient }
-  if not root_rule(exec).gets_all { return file_rule(exec, capability) }
-  if has(exec.thread.sets.bounding, capability) { return :root_bounding }
-  if has(exec.thread.sets.inheritable, capability) { return :root_inheritable }
+inline fn Facts.permitted_rule(self) -> Rule {
+  if @ambient_rule().is_held { return :from_ambient }
+  if not @root_gets_all { return @file_rule() }
+  if @in_bounding { return :root_bounding }
+  if @in_inheritable { return :root_inheritable }
   :outside_bounding
 }
 
 // Decides whether the file's own sets make the capability permitted.
-fn file_rule(exec: Exec, capability: Capability) -> Rule {
-  before = exec.thread.sets
-  file = exec.file
-  is_offered = has(file.permitted, capability)
-  file_inherits = has(file.inheritable, capability)
-  thread_inherits = has(before.inheritable, capability)
-
-  if is_offered and has(before.bounding, capability) { return :file_permitted }
-  if file_inherits and thread_inherits { return :both_inheritable }
-  if is_offered { return :outside_bounding }
-  if file_inherits { return :only_file_inheritable }
-  if thread_inherits { return :only_thread_inheritable }
-  if has(before.permitted, capability) { :dropped } else { :not_granted }
+inline fn Facts.file_rule(self) -> Rule {
+  if @in_file_permitted and @in_bounding { return :file_permitted }
+  if @in_file_inheritable and @in_inheritable { return :both_inheritable }
+  if @in_file_permitted { return :outside_bounding }
+  if @in_file_inheritable { return :only_file_inheritable }
+  if @in_inheritable { return :only_thread_inheritable }
+  if @in_permitted { :dropped } else { :not_granted }
 }
 
-fn effective_rule(exec: Exec, capability: Capability) -> Rule {
-  if not permitted_rule(exec, capability).is_held { return :not_permitted }
-  if root_rule(exec) is :effective_root { return :root_effective }
-  if exec.file.is_effective { return :file_effective }
-  if ambient_rule(exec, capability).is_held { :from_ambient } else { :not_raised }
+inline fn Facts.effective_rule(self) -> Rule {
+  if not @permitted_rule().is_held { return :not_permitted }
+  if @root_is_effective { return :root_effective }
+  if @file_is_effective { return :file_effective }
+  if @ambient_rule().is_held { :from_ambient } else { :not_raised }
 }
 
-fn unchanged_rule(before: Mask, capability: Capability) -> Rule {
-  if has(before, capability) { :unchanged } else { :absent }
+inline fn unchanged_rule(was_held: Bool) -> Rule {
+  if was_held { :unchanged } else { :absent }
 }
 
-// Returns the rule behind one bit of one set, for an exec that runs.
-pub fn rule(exec: Exec, name: SetName, capability: Capability) -> Rule {
+inline fn Facts.rule(self, name: SetName) -> Rule {
   match name {
-    :permitted => permitted_rule(exec, capability)
-    :effective => effective_rule(exec, capability)
-    :inheritable => unchanged_rule(exec.thread.sets.inheritable, capability)
-    :bounding => unchanged_rule(exec.thread.sets.bounding, capability)
-    :ambient => ambient_rule(exec, capability)
+    :permitted => @permitted_rule()
+    :effective => @effective_rule()
+    :inheritable => unchanged_rule(@in_inheritable)
+    :bounding => unchanged_rule(@in_bounding)
+    :ambient => @ambient_rule()
   }
 }
 
 // A file with the effective flag is assumed not to check what it got, so it needs all that it asks
 // for. Linux tests this before it gives root any special treatment.
-fn is_missing(exec: Exec, capability: Capability) -> Bool {
-  file = exec.file
-  file.is_effective and has(file.permitted, capability) and not file_rule(exec, capability).is_held
+inline fn Facts.is_missing(self) -> Bool {
+  @file_is_effective and @in_file_permitted and not @file_rule().is_held
+}
+
+// Returns the rule behind one bit of one set, for an exec that runs.
+pub fn rule(exec: Exec, name: SetName, capability: Capability) -> Rule {
+  Facts.of(exec, capability).rule(name)
 }
 
 pub fn missing_set(exec: Exec) -> Mask {
-  claim every bit in 0..64 { has(result, bit) == is_missing(exec, bit) }
+  claim every bit in 0..64 { has(result, bit) == Facts.of(exec, bit).is_missing() }
 
   var mask: Mask = 0
   for capability in 0..64 {
     invariant every bit in 0..64 {
-      has(mask, bit) == (bit < capability and is_missing(exec, bit))
+      has(mask, bit) == (bit < capability and Facts.of(exec, bit).is_missing())
     }
 
-    if is_missing(exec, capability) { mask |= only(capability) }
+    if Facts.of(exec, capability).is_missing() { mask |= only(capability) }
   }
 
   mask
