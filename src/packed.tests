@@ -38,6 +38,7 @@ test "agrees with the reference on every kind of bit, user and file" {
 
   exec = Exec { thread, file }
   expect predict(exec) == reference.predict(exec)
+  expect reference.predict_all([exec]) == [reference.predict(exec)]
 }
 
 test "a list that's long enough for several cores keeps its order" {

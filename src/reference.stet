@@ -1,5 +1,8 @@
 // The reference version. It takes one capability at a time, and finds the rule of capabilities(7)
 // that puts it in each set or keeps it out.
+part reference_lanes
+
+import masks
 import ./capabilities { Capability, Mask, has, only }
 import ./exec { Exec, Outcome, SetName, Sets, noroot, root }
 
@@ -39,7 +42,7 @@ pub table RootRule | gets_all: Bool | reason: Str {
   real_root        | true           | "the real user is root, so the file's sets count as full"
 }
 
-pub fn root_rule(exec: Exec) -> RootRule {
+pub inline fn root_rule(exec: Exec) -> RootRule {
   new_user = if exec.file.is_setuid { exec.file.owner } else { exec.thread.effective_user }
   is_real_root = exec.thread.real_user == root
   if not is_real_root and new_user != root { return :not_root }
@@ -187,4 +190,5 @@ pub fn predict(exec: Exec) -> Outcome {
   })
 }
 
-pub fn predict_all(execs: [Exec]) -> List<Outcome> { execs.map(exec => predict(exec)) }
+// predict_all, in reference_lanes.stet, gives the same answers much sooner.
+pub fn plain_predict_all(execs: [Exec]) -> List<Outcome> { execs.map(exec => predict(exec)) }

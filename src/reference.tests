@@ -105,3 +105,7 @@ test "the highest bit follows the same rules" {
   expect predict(Exec { thread, file: carrying(only(63) | only(62)) })
     == :runs(Sets { permitted: only(63), bounding: only(63) })
 }
+
+test "the lanes give the plain loops' answers" (execs: List<Exec>) {
+  expect predict_all(execs) == plain_predict_all(execs)
+}
