@@ -37,4 +37,5 @@
   bounding set, and then the inheritable set.
 - A bare number such as `13` isn't a set, since it could be a mask or a capability's number.
 - An option that's given twice is an error.
-- If a bench's execs don't fit in memory, it exits with 102.
+- A bench times each version once on each batch, which is one round. A run with under 30 batches
+  repeats them, to get at least 30 rounds.

@@ -2,14 +2,17 @@
 import random { Rng }
 import extra/timing
 import ./capabilities { Mask }
-import ./exec { Exec, File, Sets, Thread, UserId, root }
+import ./exec { Exec, File, Outcome, Sets, Thread, UserId, root }
 import ./packed
 import ./reference
 
 pub type Count = u32 where it >= 1
 
-// A call's results stay in the cache, so that the timing isn't mostly of page faults.
+// A batch and its results stay in the cache, so that the timing isn't mostly of memory.
 const batch_size = 4096
+
+// Each batch is timed once, unless that would give too few rounds for a steady median.
+const min_rounds = 30
 
 // About one bit in eight.
 fn sparse_mask(edit rng: Rng) -> Mask { rng.next() & rng.next() & rng.next() }
@@ -52,37 +55,89 @@ fn any_file(edit rng: Rng) -> File {
 }
 
 // The kinds of exec are mixed at random, so that the processor can't learn their order.
-pub fn generate(count: Count, seed: u64) -> List<Exec> {
-  var rng = random.new(seed), execs = List<Exec>()
-  execs.reserve(count)  // A count that is too large for memory then fails at once.
-  for _ in 0..count {
-    execs.push(Exec { thread: any_thread(edit rng), file: any_file(edit rng) })
-  }
-
-  execs
+pub fn any_exec(edit rng: Rng) -> Exec {
+  Exec { thread: any_thread(edit rng), file: any_file(edit rng) }
 }
 
-fn compare_and_count_refused(batch: [Exec]) -> Int {
-  outcomes = packed.predict_all(batch)
-  if outcomes != reference.predict_all(batch) { panic("the packed and reference versions differ") }
-  outcomes.count(outcome => outcome is :refused(_))
+fn any_execs(edit rng: Rng, count: Size) -> List<Exec> {
+  List.filled_by(count, _ => any_exec(edit rng))
+}
+
+// Returns all the execs that a run with this count and seed is timed on.
+pub fn generate(count: Count, seed: u64) -> List<Exec> {
+  var rng = random.new(seed)
+  any_execs(edit rng, count)
+}
+
+// The times are in nanoseconds for one exec, and there's one for each round.
+data Results { refused: Int = 0, reference_ns: List<F64> = [], packed_ns: List<F64> = [] }
+
+fn Results.add(edit self, other: Results) {
+  @refused += other.refused
+  @reference_ns.extend(other.reference_ns)
+  @packed_ns.extend(other.packed_ns)
+}
+
+// Returns the outcomes, and adds the round's time to times_ns. timing.run isn't used, as it drops
+// the outcomes and needs its inputs all at once.
+fn time_round(
+  batch: [Exec],
+  calls: Int,
+  edit times_ns: List<F64>,
+  predict_all: fn([Exec]) -> List<Outcome>,
+) -> List<Outcome> {
+  var outcomes = List<Outcome>()
+  start = FineClock.nanos()
+  for _ in 0..calls { outcomes = predict_all(batch) }
+  times_ns.push(F64(FineClock.nanos() - start) / F64(calls * batch.size))
+  outcomes
+}
+
+// Times and compares the two versions on one batch, of a run that has `count` execs in all.
+fn measure(batch: [Exec], count: Count) -> Results {
+  rounds = (min_rounds * batch.size).ceil_div(count)
+  calls = batch_size.ceil_div(count)  // One call on a few execs is too short for the clock.
+  var results = Results {}
+  for _ in 0..rounds {
+    expected = time_round(batch, calls, edit results.reference_ns, reference.predict_all)
+    outcomes = time_round(batch, calls, edit results.packed_ns, packed.predict_all)
+    if outcomes != expected { panic("the packed and reference versions differ") }
+    results.refused = outcomes.count(outcome => outcome is :refused(_))
+  }
+
+  results
+}
+
+fn measure_all(count: Count, seed: u64) -> Results {
+  var rng = random.new(seed), results = Results {}
+  for start in 0..Int(count) by batch_size {
+    results.add(measure(any_execs(edit rng, min(batch_size, count - start)), count))
+  }
+
+  results
+}
+
+// Reports the time of a call on a batch of the mean size.
+fn timing_case(name: Str, times_ns: [F64], mean_size: F64) -> timing.Case {
+  samples_ns = times_ns.map(ns => ns * mean_size)
+  timing.Case { name, samples_ns, mean_input_size: mean_size, unit: "execs" }
 }
 
 pub fn run(count: Count, seed: u64) -> Text {
-  execs = generate(count, seed)
-  batches = execs.chunks(batch_size).list()
-  refused = batches.sum(batch => compare_and_count_refused(batch))
-
-  inputs = timing.inputs_with_size(batches, "execs", batch => batch.size)
-  report = timing.run((edit bench) => {
-    bench.time("reference", inputs, batch => reference.predict_all(batch))
-    bench.time("packed", inputs, batch => packed.predict_all(batch))
-  })
+  Results { refused, reference_ns, packed_ns } = measure_all(count, seed)
+  batches = Int(count).ceil_div(batch_size)
+  mean_size = F64(count) / F64(batches)
+  report = timing.Report {
+    cases: [
+      timing_case("reference", reference_ns, mean_size),
+      timing_case("packed", packed_ns, mean_size),
+    ],
+  }
 
   """
     execs: {Int(count).with_commas()} from seed {seed}, with {refused.with_commas()} refused
     both versions gave the same answers
-    batches: {batches.size.with_commas()}, and each call predicts one
+    batches: {batches.with_commas()}, and each call predicts one
 
     {report.comparison_text("reference")}
 

@@ -13,5 +13,12 @@ test "the generated execs reach every rule, and both outcomes" {
   }
 
   for rule in RootRule.all { expect execs.any(exec => reference.root_rule(exec) == rule) }
-  expect 0 < compare_and_count_refused(execs) < 100
+  expect 0 < measure_all(500, 1).refused < 100
+}
+
+test "a run in batches covers the same execs as one list, in enough rounds" {
+  count: Count = each(1, 4095, 4096, 4097, 9000)
+  results = measure_all(count, 5)
+  expect results.refused == generate(count, 5).count(exec => packed.predict(exec) is :refused(_))
+  expect results.reference_ns.size == results.packed_ns.size >= min_rounds
 }

@@ -7,3 +7,9 @@ cat out
 grep -q '^execs: 250,000 ' out
 grep -q '^both versions gave the same answers$' out
 grep -q '^packed .*x faster$' out
+
+# A seed's execs don't depend on how the run is split up.
+"$PROGRAM" bench --count 1000000 > out
+cat out
+grep -q '^execs: 1,000,000 from seed 1, with 121,473 refused$' out
+grep -q '^batches: 245,' out
