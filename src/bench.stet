@@ -1,4 +1,5 @@
 // Times the two versions over generated batches.
+import cores
 import random { Rng }
 import extra/timing
 import ./capabilities { Mask }
@@ -15,13 +16,13 @@ const batch_size = 4096
 const min_rounds = 30
 
 // About one bit in eight.
-fn sparse_mask(edit rng: Rng) -> Mask { rng.next() & rng.next() & rng.next() }
+inline fn sparse_mask(edit rng: Rng) -> Mask { rng.next() & rng.next() & rng.next() }
 
-fn any_user(edit rng: Rng) -> UserId {
+inline fn any_user(edit rng: Rng) -> UserId {
   if rng.chance(0.3) { root } else { 1000 }
 }
 
-fn any_thread(edit rng: Rng) -> Thread {
+inline fn any_thread(edit rng: Rng) -> Thread {
   permitted = rng.next()
   inheritable = rng.next()
   sets = Sets {
@@ -40,7 +41,7 @@ fn any_thread(edit rng: Rng) -> Thread {
   }
 }
 
-fn any_file(edit rng: Rng) -> File {
+inline fn any_file(edit rng: Rng) -> File {
   has_capabilities = rng.chance(0.4)
 
   File {
@@ -55,18 +56,13 @@ fn any_file(edit rng: Rng) -> File {
 }
 
 // The kinds of exec are mixed at random, so that the processor can't learn their order.
-pub fn any_exec(edit rng: Rng) -> Exec {
+pub inline fn any_exec(edit rng: Rng) -> Exec {
   Exec { thread: any_thread(edit rng), file: any_file(edit rng) }
-}
-
-fn any_execs(edit rng: Rng, count: Size) -> List<Exec> {
-  List.filled_by(count, _ => any_exec(edit rng))
 }
 
 // Returns all the execs that a run with this count and seed is timed on.
 pub fn generate(count: Count, seed: u64) -> List<Exec> {
-  var rng = random.new(seed)
-  any_execs(edit rng, count)
+  Stretch { rng: random.new(seed), size: count }.execs()
 }
 
 // The times are in nanoseconds for one exec, and there's one for each round.
@@ -108,11 +104,35 @@ fn measure(batch: [Exec], count: Count) -> Results {
   results
 }
 
+// Some execs that haven't been generated yet.
+data Stretch { rng: Rng, size: Size }
+
+// Splits off the first batch. Skipping its execs is quicker than keeping them, and only this
+// step can't be shared among cores.
+fn Stretch.next_batch(edit self) -> Stretch? {
+  if @size == 0 { return none }
+  batch = Stretch { rng: @rng, size: min(@size, batch_size) }
+  var rng = @rng
+  for _ in 0..batch.size { _ = any_exec(edit rng) }
+  self = Stretch { rng, size: @size - batch.size }
+  batch
+}
+
+fn Stretch.execs(self) -> List<Exec> {
+  var rng = @rng
+  List.filled_by(@size, _ => any_exec(edit rng))
+}
+
+// Each core times its own batches, so the figures are still those of one core.
 fn measure_all(count: Count, seed: u64) -> Results {
-  var rng = random.new(seed), results = Results {}
-  for start in 0..Int(count) by batch_size {
-    results.add(measure(any_execs(edit rng, min(batch_size, count - start)), count))
-  }
+  (results, _) = cores.fold_stream(
+    Stretch { rng: random.new(seed), size: count },
+    Stretch.next_batch,
+    :any_order,
+    Results {},
+    (take batch) => measure(batch.execs(), count),
+    (edit results, take more) => results.add(more),
+  )
 
   results
 }
