@@ -41,7 +41,7 @@ const min_parallel_execs = 16_384
 const prefetch_distance = 48
 
 pub fn predict_all(execs: [Exec]) -> List<Outcome> {
-  tested claim result == reference.plain_predict_all(execs)
+  claim result == reference.plain_predict_all(execs)
 
   if execs.size < min_parallel_execs { return execs.map(exec => predict(exec)) }
   parallel.filled_by(execs.size, at => {

@@ -3,7 +3,7 @@
 part reference_lanes
 
 import masks
-import ./capabilities { Capability, Mask, has, only }
+import ./capabilities { Capability, Mask, has, only, same_members_are_equal }
 import ./exec { Exec, Outcome, SetName, Sets, noroot, root }
 
 // Why a capability is in a set after exec, or isn't.

@@ -22,6 +22,8 @@ data FactRows {
 }
 
 inline fn members(mask: Mask) -> Row {
+  claim every bit in 0..64 { (result[bit] != 0) == has(mask, bit) }
+
   var row = [u8(0); 64]
   for capability in 0..64 {
     row[capability] = if has(mask, capability) { 255 } else { 0 }
@@ -31,6 +33,8 @@ inline fn members(mask: Mask) -> Row {
 }
 
 inline fn FactRows.of(exec: Exec) -> FactRows {
+  claim every bit in 0..64 { result.at(bit) == Facts.of(exec, bit) }
+
   Exec { thread, file } = exec
   for_root = root_rule(exec)
 
@@ -68,25 +72,43 @@ inline fn FactRows.at(self, capability: Capability) -> Facts {
 }
 
 inline fn FactRows.new_set(self, name: SetName) -> Mask {
+  claim every bit in 0..64 { has(result, bit) == @at(bit).rule(name).is_held }
+
   masks.bitmask_x64(capability => @at(capability).rule(name).is_held)
 }
 
+inline fn FactRows.missing_set(self) -> Mask {
+  claim every bit in 0..64 { has(result, bit) == @at(bit).is_missing() }
+
+  masks.bitmask_x64(capability => @at(capability).is_missing())
+}
+
 inline fn predict_in_lanes(exec: Exec) -> Outcome {
+  claim result == predict(exec)
+
   rows = FactRows.of(exec)
-  missing = masks.bitmask_x64(capability => rows.at(capability).is_missing())
+  missing = rows.missing_set()
+  proof same_members_are_equal(missing, missing_set(exec))
   if missing != 0 { return :refused(missing) }
 
-  :runs(Sets {
+  after = Sets {
     permitted: rows.new_set(:permitted),
     effective: rows.new_set(:effective),
     inheritable: rows.new_set(:inheritable),
     bounding: rows.new_set(:bounding),
     ambient: rows.new_set(:ambient),
-  })
+  }
+
+  proof same_members_are_equal(after.permitted, new_set(exec, :permitted))
+  proof same_members_are_equal(after.effective, new_set(exec, :effective))
+  proof same_members_are_equal(after.inheritable, new_set(exec, :inheritable))
+  proof same_members_are_equal(after.bounding, new_set(exec, :bounding))
+  proof same_members_are_equal(after.ambient, new_set(exec, :ambient))
+  :runs(after)
 }
 
 pub simd fn predict_all(execs: [Exec]) -> List<Outcome> {
-  tested claim result == plain_predict_all(execs)
+  claim result == plain_predict_all(execs)
 
   execs.map(exec => predict_in_lanes(exec))
 }
