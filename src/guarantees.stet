@@ -3,8 +3,9 @@
 must be proved
 
 import ./capabilities { has }
-import ./exec { Exec, Sets, SetName, root }
+import ./exec { Exec, Outcome, Sets, SetName, root }
 import ./packed
+import ./packed_batch { Batch }
 import ./reference
 
 // Both versions always give an answer, so no claim below holds for lack of one.
@@ -14,6 +15,17 @@ pub fn versions_agree(exec: Exec) -> Bool {
   claim result
 
   packed.predict(exec) == reference.predict(exec)
+}
+
+// So does a Batch, for every exec that was added to it.
+pub fn batch_agrees(edit batch: Batch, index: Size) -> Outcome {
+  require index < batch.size
+  claim never panics
+  claim terminates
+  claim result == packed.predict(old batch.execs[index])
+
+  batch.predict_all()
+  batch.outcome(index)
 }
 
 pub proof fn refused_only_if_the_file_would_lack_what_it_needs(exec: Exec) {

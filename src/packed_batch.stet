@@ -1,9 +1,12 @@
 // The packed version for a batch that a policy checker keeps. Predicting a large batch is limited
 // by memory, so an exec takes 41 bytes here and its outcome 9, where lists take 80 and 48.
 
+part packed_batch_proof
+
 import masks
-import ./capabilities { Mask, has, only }
+import ./capabilities { Mask, has, only, same_members_are_equal }
 import ./exec { Exec, Outcome, Sets, noroot, root }
+import ./reference
 
 const block_size = 64
 
@@ -34,10 +37,21 @@ data Block {
 }
 
 inline fn with_flag(flags: Flags, lane: Lane, is_set: Bool) -> Flags {
+  claim every other in 0..block_size {
+    has(result, other) == if other == lane { is_set } else { has(flags, other) }
+  } by bits
+
   (flags & ~only(lane)) | (u64(is_set) << lane)
 }
 
 inline fn Block.put(edit self, lane: Lane, exec: Exec) {
+  claim @holds(lane, exec)
+  claim every other in 0..lane {
+    every earlier: Exec {
+      if (old self).holds(other, earlier) { @holds(other, earlier) }
+    }
+  }
+
   Exec { thread, file } = exec
   @inheritable[lane] = thread.sets.inheritable
   @bounding[lane] = thread.sets.bounding
@@ -70,6 +84,8 @@ inline fn Block.from_file(self, lane: Lane) -> Mask {
 inline fn Block.ungranted(self, lane: Lane) -> Mask { @file_permitted[lane] & ~@from_file(lane) }
 
 inline fn Block.predict(self, edit answers: Answers) {
+  claim answers.are_for(self)
+
   becomes_root = (@is_setuid & @owner_is_root) | (~@is_setuid & @effective_user_is_root)
   gets_all = ~@has_noroot & (@real_user_is_root | (becomes_root & ~@has_capabilities))
   clears_ambient = @has_capabilities | @is_setuid | @is_setgid
@@ -77,6 +93,17 @@ inline fn Block.predict(self, edit answers: Answers) {
   is_refused = @is_effective & masks.bitmask_x64(lane => @ungranted(lane) != 0)
 
   for lane in 0..block_size {
+    invariant every done in 0..lane {
+      answers.permitted_or_missing[done]
+        == if has(is_refused, done) {
+          @ungranted(done)
+        } else {
+          @from_file(done)
+            | (if has(clears_ambient, done) { 0 } else { @ambient[done] })
+            | (if has(gets_all, done) { @bounding[done] | @inheritable[done] } else { 0 })
+        }
+    }
+
     ambient = if has(clears_ambient, lane) { 0 } else { @ambient[lane] }
     from_root = if has(gets_all, lane) { @bounding[lane] | @inheritable[lane] } else { 0 }
     permitted = @from_file(lane) | ambient | from_root
@@ -90,6 +117,24 @@ inline fn Block.predict(self, edit answers: Answers) {
   answers.is_refused = is_refused
   answers.clears_ambient = clears_ambient
   answers.raises_permitted = raises_permitted
+  prove every lane in 0..block_size {
+    has(is_refused, lane) == (has(@is_effective, lane) and @ungranted(lane) != 0)
+  }
+
+  prove every lane in 0..block_size { has(gets_all, lane) == @gets_all(lane) } by bits
+  prove every lane in 0..block_size { has(clears_ambient, lane) == @clears_ambient(lane) } by bits
+  prove every lane in 0..block_size {
+    has(raises_permitted, lane) == @raises_permitted(lane)
+  } by bits
+
+  prove every lane in 0..block_size { answers.is_for(self, lane) }
+  prove every lane in 0..block_size {
+    every exec: Exec {
+      if @holds(lane, exec) { answers.outcome(self, lane) == reference.predict(exec) }
+    }
+  } by {
+    lane_agrees(self, answers, lane, exec)
+  }
 }
 
 inline fn Answers.outcome(self, block: Block, lane: Lane) -> Outcome {
@@ -119,6 +164,7 @@ inline fn Block.prefetch(self) {
 
 simd fn predict_blocks(blocks: [Block], edit answers: [Answers]) {
   require answers.size == blocks.size
+  claim every at in 0..blocks.size { answers[at].are_for(blocks[at]) }
 
   for at in 0..blocks.size {
     if at + 1 < blocks.size { blocks[at + 1].prefetch() }
@@ -135,11 +181,27 @@ pub type Batch {
   answers: List<Answers> = [],
   pub readonly size: Size = 0,
   pub readonly predicted: Size = 0,  // How many execs there were at the last predict_all.
+  pub readonly execs: ProofOnly<List<Exec>> = proof_only([]),  // Only claims have these.
+}
+  claim @predicted <= @size == @execs.size
+  claim @answers.size == @blocks.size == (@size + block_size - 1) / block_size
+  claim every index in 0..@size {
+    @blocks[index / block_size].holds(index % block_size, @execs[index])
+  }
+  claim every index in 0..@predicted {
+    @answers[index / block_size].outcome(@blocks[index / block_size], index % block_size)
+      == reference.predict(@execs[index])
+  }
+
+pub fn Batch.new() -> Batch {
+  claim result.size == 0
+
+  Batch {}
 }
 
-pub fn Batch.new() -> Batch { Batch {} }
-
 pub fn Batch.add(edit self, exec: Exec) {
+  claim @execs == old @execs + [exec]
+
   if @size % block_size == 0 {
     @blocks.push(Block {})
     @answers.push(Answers {})
@@ -147,12 +209,18 @@ pub fn Batch.add(edit self, exec: Exec) {
 
   @blocks[@size / block_size].put(@size % block_size, exec)
   @size += 1
+  @execs = proof_only(@execs + [exec])
 }
 
 // Works out the outcome of every exec that has been added, on all cores.
 pub fn Batch.predict_all(edit self) {
+  claim @execs == old @execs and @predicted == @size
+
   blocks = @blocks[..]
   @answers.parallel_chunks(blocks_per_chunk, (start, edit chunk) => {
+    invariant @answers.size == @blocks.size
+    invariant every at in 0..min(start, @answers.size) { @answers[at].are_for(@blocks[at]) }
+
     predict_blocks(blocks[start..start + chunk.size], edit chunk)
   })
 
@@ -162,6 +230,7 @@ pub fn Batch.predict_all(edit self) {
 // Execs are numbered from 0, in the order that they were added.
 pub inline fn Batch.outcome(self, index: Size) -> Outcome {
   require index < @predicted
+  claim result == reference.predict(@execs[index])
 
   @answers[index / block_size].outcome(@blocks[index / block_size], index % block_size)
 }

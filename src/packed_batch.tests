@@ -1,6 +1,5 @@
 import ./bench
 import ./packed
-import ./reference
 
 fn batch_of(execs: [Exec]) -> Batch {
   var batch = Batch.new()

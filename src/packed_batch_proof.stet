@@ -1,0 +1,80 @@
+// The terms in a Batch's claims, and why a lane's answer is the reference's.
+part of packed_batch
+
+// The lane has all that the rules read of this exec.
+spec fn Block.holds(self, lane: Lane, exec: Exec) -> Bool {
+  @inheritable[lane] == exec.thread.sets.inheritable
+    and @bounding[lane] == exec.thread.sets.bounding
+    and @ambient[lane] == exec.thread.sets.ambient
+    and @file_permitted[lane] == exec.file.permitted
+    and @file_inheritable[lane] == exec.file.inheritable
+    and has(@real_user_is_root, lane) == (exec.thread.real_user == root)
+    and has(@effective_user_is_root, lane) == (exec.thread.effective_user == root)
+    and has(@has_noroot, lane) == (exec.thread.secure_bits & noroot != 0)
+    and has(@has_capabilities, lane) == exec.file.has_capabilities
+    and has(@is_effective, lane) == exec.file.is_effective
+    and has(@owner_is_root, lane) == (exec.file.owner == root)
+    and has(@is_setuid, lane) == exec.file.is_setuid
+    and has(@is_setgid, lane) == exec.file.is_setgid
+}
+
+// The next five say what Block.predict works out, for one lane.
+spec fn Block.becomes_root(self, lane: Lane) -> Bool {
+  if has(@is_setuid, lane) { has(@owner_is_root, lane) } else { has(@effective_user_is_root, lane) }
+}
+
+spec fn Block.gets_all(self, lane: Lane) -> Bool {
+  not has(@has_noroot, lane)
+    and (has(@real_user_is_root, lane)
+      or (@becomes_root(lane) and not has(@has_capabilities, lane)))
+}
+
+spec fn Block.clears_ambient(self, lane: Lane) -> Bool {
+  has(@has_capabilities, lane) or has(@is_setuid, lane) or has(@is_setgid, lane)
+}
+
+spec fn Block.raises_permitted(self, lane: Lane) -> Bool {
+  has(@is_effective, lane) or (@gets_all(lane) and @becomes_root(lane))
+}
+
+spec fn Answers.is_for(self, block: Block, lane: Lane) -> Bool {
+  has(@is_refused, lane) == (has(block.is_effective, lane) and block.ungranted(lane) != 0)
+    and has(@clears_ambient, lane) == block.clears_ambient(lane)
+    and has(@raises_permitted, lane) == block.raises_permitted(lane)
+    and @permitted_or_missing[lane]
+      == if has(@is_refused, lane) {
+        block.ungranted(lane)
+      } else {
+        block.from_file(lane)
+          | (if block.clears_ambient(lane) { 0 } else { block.ambient[lane] })
+          | (if block.gets_all(lane) { block.bounding[lane] | block.inheritable[lane] } else { 0 })
+      }
+}
+
+proof fn lane_agrees(block: Block, answers: Answers, lane: Lane, exec: Exec) {
+  claim if block.holds(lane, exec) and answers.is_for(block, lane) {
+    answers.outcome(block, lane) == reference.predict(exec)
+  }
+
+  if not block.holds(lane, exec) or not answers.is_for(block, lane) { return }
+  match answers.outcome(block, lane) {
+    :refused(missing) => same_members_are_equal(missing, reference.missing_set(exec))
+    :runs(after) => {
+      same_members_are_equal(0, reference.missing_set(exec))
+      same_members_are_equal(after.permitted, reference.new_set(exec, :permitted))
+      same_members_are_equal(after.effective, reference.new_set(exec, :effective))
+      same_members_are_equal(after.inheritable, reference.new_set(exec, :inheritable))
+      same_members_are_equal(after.bounding, reference.new_set(exec, :bounding))
+      same_members_are_equal(after.ambient, reference.new_set(exec, :ambient))
+    }
+  }
+}
+
+// Each lane has the reference's outcome, for whichever exec it holds.
+spec fn Answers.are_for(self, block: Block) -> Bool {
+  every lane in 0..block_size {
+    every exec: Exec {
+      if block.holds(lane, exec) { @outcome(block, lane) == reference.predict(exec) }
+    }
+  }
+}
