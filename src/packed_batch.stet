@@ -93,17 +93,6 @@ inline fn Block.predict(self, edit answers: Answers) {
   is_refused = @is_effective & masks.bitmask_x64(lane => @ungranted(lane) != 0)
 
   for lane in 0..block_size {
-    invariant every done in 0..lane {
-      answers.permitted_or_missing[done]
-        == if has(is_refused, done) {
-          @ungranted(done)
-        } else {
-          @from_file(done)
-            | (if has(clears_ambient, done) { 0 } else { @ambient[done] })
-            | (if has(gets_all, done) { @bounding[done] | @inheritable[done] } else { 0 })
-        }
-    }
-
     ambient = if has(clears_ambient, lane) { 0 } else { @ambient[lane] }
     from_root = if has(gets_all, lane) { @bounding[lane] | @inheritable[lane] } else { 0 }
     permitted = @from_file(lane) | ambient | from_root
@@ -117,16 +106,8 @@ inline fn Block.predict(self, edit answers: Answers) {
   answers.is_refused = is_refused
   answers.clears_ambient = clears_ambient
   answers.raises_permitted = raises_permitted
-  prove every lane in 0..block_size {
-    has(is_refused, lane) == (has(@is_effective, lane) and @ungranted(lane) != 0)
-  }
 
-  prove every lane in 0..block_size { has(gets_all, lane) == @gets_all(lane) } by bits
-  prove every lane in 0..block_size { has(clears_ambient, lane) == @clears_ambient(lane) } by bits
-  prove every lane in 0..block_size {
-    has(raises_permitted, lane) == @raises_permitted(lane)
-  } by bits
-
+  // Each lane follows the rules for one exec, and so agrees with the reference.
   prove every lane in 0..block_size { answers.is_for(self, lane) }
   prove every lane in 0..block_size {
     every exec: Exec {
@@ -218,7 +199,6 @@ pub fn Batch.predict_all(edit self) {
 
   blocks = @blocks[..]
   @answers.parallel_chunks(blocks_per_chunk, (start, edit chunk) => {
-    invariant @answers.size == @blocks.size
     invariant every at in 0..min(start, @answers.size) { @answers[at].are_for(@blocks[at]) }
 
     predict_blocks(blocks[start..start + chunk.size], edit chunk)

@@ -99,6 +99,7 @@ inline fn predict_in_lanes(exec: Exec) -> Outcome {
     ambient: rows.new_set(:ambient),
   }
 
+  // Each of the five sets has the same members as the plain loop's.
   proof same_members_are_equal(after.permitted, new_set(exec, :permitted))
   proof same_members_are_equal(after.effective, new_set(exec, :effective))
   proof same_members_are_equal(after.inheritable, new_set(exec, :inheritable))
