@@ -18,7 +18,7 @@
 
 ## Rules that must always hold
 
-1. The packed version gives the same answer as the reference, on every input.
+1. The packed version gives the same answer as the reference, on every input, alone or in a batch.
 2. A file that's setuid, setgid or carries capabilities leaves me no ambient capabilities.
 3. Every ambient capability is also permitted and inheritable.
 4. My effective set is either my new permitted set or my new ambient set.
@@ -37,5 +37,7 @@
   bounding set, and then the inheritable set.
 - A bare number such as `13` isn't a set, since it could be a mask or a capability's number.
 - An option that's given twice is an error.
+- A seed always gives the same execs, on any number of cores.
+- Asking a `Batch` for an exec that was added after its last `predict_all` panics.
 - A bench times each version once on each batch, which is one round. A run with under 30 batches
   repeats them, to get at least 30 rounds.

@@ -56,21 +56,42 @@ security modules. [NOTES.md](NOTES.md) has three cases that the spec leaves in d
 
     $ ./execcaps bench --count 250000 --seed 1
 
-This generates that many execs, and times both versions over them in batches of 4,096. On one x86-64
-core, the reference (src/reference.stet) did about 0.5 million execs a second, and the packed
-version about 80 million. Each million execs takes 80 MB, and some 20 seconds, nearly all of it in
-the reference.
+This generates that many execs in batches of 4,096, times both versions on each batch while it's in
+the cache, and compares their answers. The batches are shared among the cores, but the rates are
+those of one core. Set `STET_CORES=1` to time with the others idle.
 
-A policy checker needs `predict` or `predict_all` from src/packed.stet, and the types in
-src/exec.stet.
+On an x86-64 core with AVX-512, the reference did about 50 million execs a second, and the packed
+version about 140 million. The reference (src/reference.stet) decides each capability rule by rule,
+with all 64 side by side in a vector. On four cores, a run of a million execs takes 35 ms and 5 MB.
+
+## In a policy checker
+
+The types are in src/exec.stet. For one exec or a list, call `predict` or `predict_all` from
+src/packed.stet. For a large batch that you keep, a `Batch` from src/packed_batch.stet is faster and
+smaller:
+
+    var batch = Batch.new()
+    for exec in execs { batch.add(exec) }
+    batch.predict_all()
+    first = batch.outcome(0)
+
+Both use all cores for a large batch. These figures are for 200 passes over a million execs, on four
+cores. test/policy_checker.stet times the first column.
+
+| | Predicting | Also reading every outcome, on one core | Memory |
+|-|-|-|-|
+| `packed.predict_all` | 0.75 s | 1.7 s | 126 MB |
+| `Batch` | 0.11 s | 0.85 s | 52 MB |
 
 ## What's proved
 
 These hold for every file, and every thread that can exist, which is one whose effective set is
 within permitted, and whose ambient set is within permitted and inheritable. The claims are in
-src/guarantees.stet and src/packed.stet.
+src/guarantees.stet, src/packed.stet, src/packed_batch.stet and src/reference_lanes.stet.
 
 - The packed and reference versions always give an answer for an exec, and it's the same one.
+- Either version's `predict_all` returns those same answers, in order. So does a `Batch`, for each
+  exec that was added before its last `predict_all`.
 - An exec is refused exactly when the file has the effective flag, and permits a capability that's
   neither in the bounding set nor in both inheritable sets.
 
