@@ -2,11 +2,29 @@
 // give the reference's answers.
 must be proved
 
-import ./capabilities { has }
-import ./exec { Exec, Outcome, Sets, SetName, root }
+import ./capabilities { Mask, has }
+import ./exec { Exec, File, Outcome, Sets, SetName }
 import ./packed
 import ./packed_batch { Batch }
 import ./reference
+
+// These terms are taken from capabilities(7), and share nothing with either version. Root's id and
+// the noroot bit are written as numbers, so that a slip in their constants is caught too.
+spec fn real_user_is_root(exec: Exec) -> Bool { exec.thread.real_user == 0 }
+
+spec fn runs_as_root(exec: Exec) -> Bool {
+  (exec.file.is_setuid and exec.file.owner == 0)
+    or (not exec.file.is_setuid and exec.thread.effective_user == 0)
+}
+
+spec fn has_noroot(exec: Exec) -> Bool { exec.thread.secure_bits & 1 == 1 }
+
+// Whether the file's sets count as full. A file with capabilities keeps its own sets if only the
+// effective user is root.
+spec fn is_treated_as_root(exec: Exec) -> Bool {
+  not has_noroot(exec)
+    and (real_user_is_root(exec) or (runs_as_root(exec) and not exec.file.has_capabilities))
+}
 
 // Both versions always give an answer, so no claim below holds for lack of one.
 pub fn versions_agree(exec: Exec) -> Bool {
@@ -37,6 +55,15 @@ pub proof fn refused_only_if_the_file_would_lack_what_it_needs(exec: Exec) {
     })
 }
 
+pub proof fn a_refusal_names_just_what_is_lacking(exec: Exec, missing: Mask) {
+  require packed.predict(exec) == :refused(missing)
+
+  claim missing
+    == exec.file.permitted
+      & ~exec.thread.sets.bounding
+      & ~(exec.file.inheritable & exec.thread.sets.inheritable)
+}
+
 pub proof fn ambient_is_cleared_by_just_the_privileged_files(exec: Exec, after: Sets) {
   require packed.predict(exec) == :runs(after)
 
@@ -58,6 +85,51 @@ pub proof fn effective_is_permitted_or_ambient(exec: Exec, after: Sets) {
   require packed.predict(exec) == :runs(after)
 
   claim after.effective == after.permitted or after.effective == after.ambient
+}
+
+// Effective is the permitted set just when the file's effective flag is set, or counts as set.
+pub proof fn only_root_or_the_files_flag_raises_effective(exec: Exec, after: Sets) {
+  require packed.predict(exec) == :runs(after)
+
+  claim if exec.file.is_effective or (is_treated_as_root(exec) and runs_as_root(exec)) {
+    after.effective == after.permitted
+  } else {
+    after.effective == after.ambient
+  }
+}
+
+pub proof fn root_gets_the_bounding_and_inheritable_sets(exec: Exec, after: Sets) {
+  require packed.predict(exec) == :runs(after)
+  require is_treated_as_root(exec)
+
+  claim after.permitted == exec.thread.sets.bounding | exec.thread.sets.inheritable
+}
+
+pub proof fn others_get_ambient_and_what_the_file_grants(exec: Exec, after: Sets) {
+  require packed.predict(exec) == :runs(after)
+  require not is_treated_as_root(exec)
+
+  claim after.permitted
+    == after.ambient
+      | (exec.file.permitted & exec.thread.sets.bounding)
+      | (exec.file.inheritable & exec.thread.sets.inheritable)
+}
+
+pub proof fn no_secure_bit_but_noroot_matters(a: Exec, b: Exec) {
+  require a.file == b.file, a.thread.sets == b.thread.sets
+  require a.thread.real_user == b.thread.real_user,
+    a.thread.effective_user == b.thread.effective_user
+  require has_noroot(a) == has_noroot(b)
+
+  claim packed.predict(a) == packed.predict(b)
+}
+
+// Someone who sets noroot relies on this: no user id, not even a setuid file's owner, is special.
+pub proof fn under_noroot_no_user_id_matters(a: Exec, b: Exec) {
+  require has_noroot(a), has_noroot(b)
+  require a.thread.sets == b.thread.sets, a.file == File { ..b.file, owner: a.file.owner }
+
+  claim packed.predict(a) == packed.predict(b)
 }
 
 pub proof fn inheritable_and_bounding_are_unchanged(exec: Exec, after: Sets) {
@@ -95,10 +167,7 @@ pub proof fn the_files_permitted_set_never_gets_past_bounding(
 pub proof fn nothing_is_gained_without_root_or_file_capabilities(exec: Exec, after: Sets) {
   require packed.predict(exec) == :runs(after)
   require not exec.file.has_capabilities
-  require exec.thread.secure_bits & 1 == 1
-    or (exec.thread.real_user != root
-      and exec.thread.effective_user != root
-      and not (exec.file.is_setuid and exec.file.owner == root))
+  require has_noroot(exec) or not (real_user_is_root(exec) or runs_as_root(exec))
 
   claim after.permitted & ~exec.thread.sets.permitted == 0
 }
