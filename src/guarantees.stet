@@ -2,11 +2,11 @@
 // give the reference's answers.
 must be proved
 
-import ./capabilities { Mask, has }
+import ./capabilities { Capability, Mask, has }
 import ./exec { Exec, File, Outcome, Sets, SetName }
 import ./packed
 import ./packed_batch { Batch }
-import ./reference
+import ./reference { Rule }
 
 // These terms are taken from capabilities(7), and share nothing with either version. Root's id and
 // the noroot bit are written as numbers, so that a slip in their constants is caught too.
@@ -177,5 +177,75 @@ pub proof fn each_rule_matches_its_bit(exec: Exec, after: Sets, name: SetName) {
 
   claim every bit in 0..64 {
     has(after.get(name), bit) == reference.rule(exec, name, bit).is_held
+  }
+}
+
+// What each rule's reason tells a user about one capability, in terms of the sets that are printed.
+spec fn is_true_of(rule: Rule, exec: Exec, after: Sets, name: SetName, bit: Capability) -> Bool {
+  Exec { thread, file } = exec
+  was_held = has(thread.sets.get(name), bit)
+  is_inheritable = has(thread.sets.inheritable, bit)
+  is_bounded = has(thread.sets.bounding, bit)
+  is_offered = is_treated_as_root(exec) or has(file.permitted, bit)
+  is_permitted = has(after.permitted, bit)
+  is_ambient = has(after.ambient, bit)
+
+  match rule {
+    :unchanged => was_held and after.get(name) == thread.sets.get(name)
+    :absent => not was_held and name is :inheritable | :bounding | :ambient
+    :ambient_kept => was_held and not (file.has_capabilities or file.is_setuid or file.is_setgid)
+    :cleared_by_capabilities => was_held and file.has_capabilities
+    :cleared_by_setuid => was_held and file.is_setuid
+    :cleared_by_setgid => was_held and file.is_setgid
+    :from_ambient => is_ambient
+    :root_bounding => is_treated_as_root(exec) and is_bounded
+    :root_inheritable => is_treated_as_root(exec) and is_inheritable
+    :file_permitted => has(file.permitted, bit) and is_bounded
+    :both_inheritable => has(file.inheritable, bit) and is_inheritable
+    :outside_bounding => is_offered and not is_bounded
+    :only_file_inheritable => has(file.inheritable, bit) and not is_inheritable
+    :only_thread_inheritable => is_inheritable and not has(file.inheritable, bit)
+    :dropped => was_held and not is_permitted
+    :not_granted => not (is_offered or has(file.inheritable, bit) or is_inheritable or was_held)
+    :root_effective => is_permitted and is_treated_as_root(exec) and runs_as_root(exec)
+    :file_effective => is_permitted and file.is_effective
+    :not_raised => is_permitted and not is_ambient and not file.is_effective
+    :not_permitted => not is_permitted
+  }
+}
+
+pub proof fn each_reason_is_true(exec: Exec, after: Sets, name: SetName, bit: Capability) {
+  require packed.predict(exec) == :runs(after)
+
+  claim is_true_of(reference.rule(exec, name, bit), exec, after, name, bit)
+}
+
+// Of the rules that would permit a capability, the one that's named is the first of ambient, the
+// bounding set and the inheritable set.
+pub proof fn the_first_rule_that_permits_is_named(exec: Exec, after: Sets, bit: Capability) {
+  require packed.predict(exec) == :runs(after), has(after.permitted, bit)
+
+  claim reference.rule(exec, :permitted, bit)
+    == if has(after.ambient, bit) {
+      Rule.from_ambient
+    } else if is_treated_as_root(exec) {
+      if has(after.bounding, bit) { Rule.root_bounding } else { Rule.root_inheritable }
+    } else if has(exec.file.permitted, bit) and has(after.bounding, bit) {
+      Rule.file_permitted
+    } else {
+      Rule.both_inheritable
+    }
+}
+
+// The report's line on the user ids.
+pub proof fn the_reason_about_root_is_true(exec: Exec) {
+  claim reference.root_rule(exec).gets_all == is_treated_as_root(exec)
+  claim match reference.root_rule(exec) {
+    :not_root => not real_user_is_root(exec) and not runs_as_root(exec)
+    :disabled => has_noroot(exec) and (real_user_is_root(exec) or runs_as_root(exec))
+    :file_decides =>
+      runs_as_root(exec) and not real_user_is_root(exec) and exec.file.has_capabilities
+    :effective_root => runs_as_root(exec)
+    :real_root => real_user_is_root(exec) and not runs_as_root(exec)
   }
 }

@@ -79,6 +79,18 @@ test "root gets the bounding and inheritable sets" {
   expect predict(exec_of(File { is_setuid: true })) == runs(0b1111, 0b1111, 0)
 }
 
+test "a permitted bit goes to ambient first, then to the bounding set, and then to inheritable" {
+  // All three are inheritable, 0 and 1 are in the bounding set, and 0 is ambient.
+  sets = Sets { permitted: 0b001, inheritable: 0b111, bounding: 0b011, ambient: 0b001 }
+  thread = Thread { sets, real_user: root, effective_user: root }
+  expect rules(Exec { thread, file: File {} }, :permitted)[..3]
+    == [:from_ambient, :root_bounding, :root_inheritable]
+
+  ordinary = Thread { sets, real_user: user, effective_user: user }
+  expect rules(Exec { thread: ordinary, file: carrying(0b111, 0b111) }, :permitted)[..3]
+    == [:file_permitted, :file_permitted, :both_inheritable]
+}
+
 test "a real root with another effective user has nothing raised" {
   expect predict(exec_of(File {}, root, user)) == runs(0b1111, 0b0001, 0b0001)
   exec = exec_of(File { is_setuid: true, owner: user }, root, root)
