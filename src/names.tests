@@ -2,6 +2,83 @@ fn mask_of(text: Str) -> Mask? { CapabilityList.read(text)?.mask }
 
 fn bits_of(text: Str) -> u32? { SecureBits.read(text)?.bits }
 
+// The numbers in <linux/capability.h>.
+const kernel_capabilities: List<(Text, Int)> = [
+  ("chown", 0),
+  ("dac_override", 1),
+  ("dac_read_search", 2),
+  ("fowner", 3),
+  ("fsetid", 4),
+  ("kill", 5),
+  ("setgid", 6),
+  ("setuid", 7),
+  ("setpcap", 8),
+  ("linux_immutable", 9),
+  ("net_bind_service", 10),
+  ("net_broadcast", 11),
+  ("net_admin", 12),
+  ("net_raw", 13),
+  ("ipc_lock", 14),
+  ("ipc_owner", 15),
+  ("sys_module", 16),
+  ("sys_rawio", 17),
+  ("sys_chroot", 18),
+  ("sys_ptrace", 19),
+  ("sys_pacct", 20),
+  ("sys_admin", 21),
+  ("sys_boot", 22),
+  ("sys_nice", 23),
+  ("sys_resource", 24),
+  ("sys_time", 25),
+  ("sys_tty_config", 26),
+  ("mknod", 27),
+  ("lease", 28),
+  ("audit_write", 29),
+  ("audit_control", 30),
+  ("setfcap", 31),
+  ("mac_override", 32),
+  ("mac_admin", 33),
+  ("syslog", 34),
+  ("wake_alarm", 35),
+  ("block_suspend", 36),
+  ("audit_read", 37),
+  ("perfmon", 38),
+  ("bpf", 39),
+  ("checkpoint_restore", 40),
+]
+
+// The numbers in <linux/securebits.h>.
+const kernel_secure_bits: List<(Text, Int)> = [
+  ("noroot", 0),
+  ("noroot_locked", 1),
+  ("no_setuid_fixup", 2),
+  ("no_setuid_fixup_locked", 3),
+  ("keep_caps", 4),
+  ("keep_caps_locked", 5),
+  ("no_cap_ambient_raise", 6),
+  ("no_cap_ambient_raise_locked", 7),
+]
+
+test "every capability is read and printed by the kernel's name" {
+  for (name, number) in kernel_capabilities {
+    mask = u64(1) << number
+    expect mask_of(name) == mask
+    expect mask_of("CAP_{name.upper_ascii()}") == mask
+    expect mask_of("cap_{number}") == mask
+    expect list(mask) == [name]
+  }
+
+  expect list(all_named) == kernel_capabilities.map(((name, _)) => name)
+  expect list(u64(1) << 41) == ["cap_41"]
+}
+
+test "every secure-bit is read by the kernel's name" {
+  for (name, number) in kernel_secure_bits {
+    expect bits_of(name) == u32(1) << number
+    expect bits_of("SECBIT_{name.upper_ascii()}") == u32(1) << number
+  }
+}
+
 test "names have the kernel's numbers" {
   expect mask_of("chown") == 1
   expect mask_of("net_bind_service") == 1 << 10
