@@ -46,6 +46,17 @@ pub fn batch_agrees(edit batch: Batch, index: Size) -> Outcome {
   batch.outcome(index)
 }
 
+// Adding an exec doesn't take away or change an answer that a Batch already had.
+pub fn batch_keeps_its_answers(edit batch: Batch, exec: Exec, index: Size) -> Outcome {
+  require index < batch.predicted, batch.size < Size.max_items()
+  claim never panics
+  claim terminates
+  claim result == packed.predict(old batch.execs[index])
+
+  batch.add(exec)
+  batch.outcome(index)
+}
+
 pub proof fn refused_only_if_the_file_would_lack_what_it_needs(exec: Exec) {
   claim (packed.predict(exec) is :refused(_))
     == (exec.file.is_effective and any bit in 0..64 {

@@ -182,6 +182,7 @@ pub fn Batch.new() -> Batch {
 
 pub fn Batch.add(edit self, exec: Exec) {
   claim @execs == old @execs + [exec]
+  claim @predicted == old @predicted
 
   if @size % block_size == 0 {
     @blocks.push(Block {})

@@ -1,3 +1,5 @@
+import sim
+import tasks
 import ./bench
 import ./packed
 
@@ -30,5 +32,31 @@ test "a batch can grow between predictions" {
     batch.add(exec)
     expected.push(packed.predict(exec))
     expect outcomes_of(edit batch) == expected
+  }
+}
+
+test "earlier answers can still be read while more execs are added" {
+  execs = bench.generate(200, 4)
+  predicted = each(1, 63, 64, 65)
+  var batch = batch_of(execs[..predicted])
+  batch.predict_all()
+  for exec in execs[predicted..] {
+    batch.add(exec)
+    expect every at in 0..predicted { batch.outcome(at) == packed.predict(execs[at]) }
+  }
+}
+
+// Its lane holds a stale answer, which could pass for a real one.
+test "asking for an exec that was added after the last prediction panics" {
+  execs = bench.generate(66, 4)
+  predicted = each(0, 1, 64, 65)
+  var batch = batch_of(execs[..predicted])
+  batch.predict_all()
+  batch.add(execs[predicted])
+
+  sim.allow_panics(1)
+  expect tasks.isolated(() => batch.outcome(predicted)) fails tasks.StopReport {
+    reason: :panic,
+    ..,
   }
 }
