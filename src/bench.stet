@@ -90,13 +90,18 @@ fn time_round(
 }
 
 // Times and compares the two versions on one batch, of a run that has `count` execs in all.
-fn measure(batch: [Exec], count: Count) -> Results {
+fn measure(
+  batch: [Exec],
+  count: Count,
+  by_reference: fn([Exec]) -> List<Outcome>,
+  by_packed: fn([Exec]) -> List<Outcome>,
+) -> Results {
   rounds = (min_rounds * batch.size).ceil_div(count)
   calls = batch_size.ceil_div(count)  // One call on a few execs is too short for the clock.
   var results = Results {}
   for _ in 0..rounds {
-    expected = time_round(batch, calls, edit results.reference_ns, reference.predict_all)
-    outcomes = time_round(batch, calls, edit results.packed_ns, packed.predict_all)
+    expected = time_round(batch, calls, edit results.reference_ns, by_reference)
+    outcomes = time_round(batch, calls, edit results.packed_ns, by_packed)
     if outcomes != expected { panic("the packed and reference versions differ") }
     results.refused = outcomes.count(outcome => outcome is :refused(_))
   }
@@ -124,13 +129,18 @@ fn Stretch.execs(self) -> List<Exec> {
 }
 
 // Each core times its own batches, so the figures are still those of one core.
-fn measure_all(count: Count, seed: u64) -> Results {
+fn measure_all(
+  count: Count,
+  seed: u64,
+  by_reference: concurrent fn([Exec]) -> List<Outcome>,
+  by_packed: concurrent fn([Exec]) -> List<Outcome>,
+) -> Results {
   (results, _) = cores.fold_stream(
     Stretch { rng: random.new(seed), size: count },
     Stretch.next_batch,
     :any_order,
     Results {},
-    (take batch) => measure(batch.execs(), count),
+    (take batch) => measure(batch.execs(), count, by_reference, by_packed),
     (edit results, take more) => results.add(more),
   )
 
@@ -143,8 +153,14 @@ fn timing_case(name: Str, times_ns: [F64], mean_size: F64) -> timing.Case {
   timing.Case { name, samples_ns, mean_input_size: mean_size, unit: "execs" }
 }
 
-pub fn run(count: Count, seed: u64) -> Text {
-  Results { refused, reference_ns, packed_ns } = measure_all(count, seed)
+// The versions are parameters so that a test can pass one that's wrong, or whose speed it knows.
+fn run_with(
+  count: Count,
+  seed: u64,
+  by_reference: concurrent fn([Exec]) -> List<Outcome>,
+  by_packed: concurrent fn([Exec]) -> List<Outcome>,
+) -> Text {
+  Results { refused, reference_ns, packed_ns } = measure_all(count, seed, by_reference, by_packed)
   batches = Int(count).ceil_div(batch_size)
   mean_size = F64(count) / F64(batches)
   report = timing.Report {
@@ -162,4 +178,8 @@ pub fn run(count: Count, seed: u64) -> Text {
     {report.comparison_text("reference")}
 
     """
+}
+
+pub fn run(count: Count, seed: u64) -> Text {
+  run_with(count, seed, reference.predict_all, packed.predict_all)
 }

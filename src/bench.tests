@@ -1,3 +1,6 @@
+import runtime
+import sim
+import tasks
 import ./exec { SetName }
 import ./reference { RootRule, Rule }
 
@@ -13,12 +16,42 @@ test "the generated execs reach every rule, and both outcomes" {
   }
 
   for rule in RootRule.all { expect execs.any(exec => reference.root_rule(exec) == rule) }
-  expect 0 < measure_all(500, 1).refused < 100
+  expect 0 < measure_all(500, 1, reference.predict_all, packed.predict_all).refused < 100
 }
 
 test "a run in batches covers the same execs as one list, in enough rounds" {
   count: Count = each(1, 4095, 4096, 4097, 9000)
-  results = measure_all(count, 5)
+  results = measure_all(count, 5, reference.predict_all, packed.predict_all)
   expect results.refused == generate(count, 5).count(exec => packed.predict(exec) is :refused(_))
   expect results.reference_ns.size == results.packed_ns.size >= min_rounds
+}
+
+// The packed version's answers, but with one bit changed in the victim's.
+fn with_slip(execs: [Exec], victim: Exec) -> List<Outcome> {
+  execs.map(exec => match packed.predict(exec) {
+    :runs(after) if exec == victim => Outcome.runs(Sets { ..after, ambient: after.ambient ^ 1 })
+    :refused(missing) if exec == victim => Outcome.refused(missing ^ 1)
+    outcome => outcome
+  })
+}
+
+fn expect_slip_is_caught(count: Count, victim: Exec) {
+  sim.allow_panics(1)
+  expect tasks.isolated(() => {
+    run_with(count, 1, reference.predict_all, execs => with_slip(execs, victim))
+  }) fails tasks.StopReport { reason: :panic, .. }
+
+  expect (try runtime.last_stop()).message.contains("versions differ")
+}
+
+test "one wrong bit stops the bench, in the first or last exec of any batch" {
+  count: Count = batch_size + 3
+  expect_slip_is_caught(count, generate(count, 1)[each(0, batch_size - 1, batch_size, count - 1)])
+}
+
+test "a wrong bit stops the bench whether the exec runs or is refused" {
+  is_refused = each(false, true)
+  victim =
+    try generate(50, 1).first_where(exec => (packed.predict(exec) is :refused(_)) == is_refused)
+  expect_slip_is_caught(50, victim)
 }
