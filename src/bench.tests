@@ -55,3 +55,40 @@ test "a wrong bit stops the bench whether the exec runs or is refused" {
     try generate(50, 1).first_where(exec => (packed.predict(exec) is :refused(_)) == is_refused)
   expect_slip_is_caught(50, victim)
 }
+
+port Work {
+  spend(ns: Int)
+}
+
+// A clock that only moves when a version says how long it worked.
+shared type WorkClock { elapsed_ns: Int = 1_000_000 }
+
+WorkClock is FineClock {
+  fn nanos(self) -> Int { @elapsed_ns }
+}
+
+WorkClock is Work {
+  fn spend(edit self, ns: Int) { @elapsed_ns += ns }
+}
+
+fn predict_taking(ns_each: Int, execs: [Exec]) -> List<Outcome> {
+  Work.spend(ns_each * execs.size)
+  packed.predict_all(execs)
+}
+
+test "the report has each version's true time and rate, at any count"
+    with FineClock, Work = WorkClock {} {
+  // A call is on a batch of the mean size.
+  (count, reference_call, packed_call, rounds) = each(
+    (1, "40.0 ns", "10.0 ns", 30),
+    (3, "120 ns", "30.0 ns", 30),
+    (4096, "164 us", "41.0 us", 30),
+    (5000, "100 us", "25.0 us", 31),
+  )
+  text =
+    run_with(u32(count), 1, execs => predict_taking(40, execs), execs => predict_taking(10, execs))
+
+  rows = text.lines().map(line => line.words().list().join(" "))
+  expect rows.has("reference {reference_call} {reference_call} 0.0% {rounds} 25.0 Mexecs/s")
+  expect rows.has("packed {packed_call} {packed_call} 0.0% {rounds} 100 Mexecs/s 4.00x faster")
+}

@@ -167,3 +167,12 @@ test "bench reports on both versions" with scenarios {
     expect_usage_error("bench --count 0", "--count")
   })
 }
+
+test "bench generates its execs from the seed that it's given" with scenarios {
+  seed: u64 = each(1, 2)
+  refused = bench.generate(200, seed).count(exec => packed.predict(exec) is :refused(_))
+  with_tool(() => {
+    expect run_command("bench --count 200 --seed {seed}").stdout
+      .starts_with("execs: 200 from seed {seed}, with {refused} refused\n")
+  })
+}
