@@ -95,6 +95,72 @@ test "the report gives the rule behind each bit" with scenarios {
   })
 }
 
+// Expects the report to list kill first under this line, in this set's section.
+fn expect_reason(arguments: Str, name: Str, line: Str) {
+  section = run_command("predict {arguments}").stdout
+      .split_text("\n\n")
+      .first_where(part => part.starts_with("{name}\n"))
+    else panic("no section")
+  expect section.contains("  {line}\n      kill")
+}
+
+// The proofs know a rule by its name, and not by its words. The report above has the other rules.
+test "each rule is printed in its own words" with scenarios {
+  ambient = "--uid 7 --permitted kill --inheritable kill --ambient kill"
+  both = "--uid 7 --inheritable kill --file-inheritable kill"
+  with_tool(() => {
+    expect_reason(ambient, "ambient", "+ kept, since the file isn't privileged")
+    expect_reason("{ambient} --setuid 8", "ambient", "- cleared, since the file is setuid")
+    expect_reason("{ambient} --setgid", "ambient", "- cleared, since the file is setgid")
+    expect_reason(ambient, "permitted", "+ in the new ambient set")
+    expect_reason("--uid 0 --bounding kill", "permitted", "+ root gets the bounding set")
+    expect_reason(
+      "--uid 0 --bounding none --inheritable kill",
+      "permitted",
+      "+ root gets the inheritable set",
+    )
+    expect_reason(both, "permitted", "+ inheritable in both the thread and the file")
+    expect_reason(
+      "--uid 7 --file-inheritable kill",
+      "permitted",
+      "- inheritable in the file, but not in the thread",
+    )
+    expect_reason(
+      "--uid 7 --permitted kill",
+      "permitted",
+      "- permitted before, but nothing carries it across exec",
+    )
+    expect_reason(
+      "--uid 0 --bounding kill",
+      "effective",
+      "+ permitted, and the effective user is root",
+    )
+    expect_reason(
+      "{both} --file-effective",
+      "effective",
+      "+ permitted, and the file's effective flag is set",
+    )
+  })
+}
+
+test "the report says how the user ids count" with scenarios {
+  (arguments, reason) = each(
+    ("--uid 0 --secure-bits noroot", "the noroot secure-bit turns off root's special treatment"),
+    (
+      "--uid 7 --setuid 0 --file-permitted kill",
+      "only the effective user is root, so the file's own capabilities apply",
+    ),
+    (
+      "--uid 7 --setuid 0",
+      "the effective user is root, so the file counts as having all capabilities",
+    ),
+    ("--uid 0 --euid 7", "the real user is root, so the file's sets count as full"),
+  )
+  with_tool(() => {
+    expect run_command("predict {arguments}").stdout.contains("\nuser ids: {reason}\n")
+  })
+}
+
 fn printed_warnings(arguments: Str) -> List<Text> {
   ran = run_command("predict {arguments}")
   expect ran.exit_code == 0
