@@ -3,7 +3,7 @@
 must be proved
 
 import ./capabilities { Capability, Mask, has }
-import ./exec { Exec, File, Outcome, Sets, SetName }
+import ./exec { Exec, File, Outcome, Sets, SetName, Thread }
 import ./packed
 import ./packed_batch { Batch }
 import ./reference { Rule }
@@ -24,6 +24,20 @@ spec fn has_noroot(exec: Exec) -> Bool { exec.thread.secure_bits & 1 == 1 }
 spec fn is_treated_as_root(exec: Exec) -> Bool {
   not has_noroot(exec)
     and (real_user_is_root(exec) or (runs_as_root(exec) and not exec.file.has_capabilities))
+}
+
+// The claims below are about every Thread, so that type mustn't rule out one that Linux allows.
+pub fn any_real_thread_fits(
+  sets: Sets,
+  real_user: u32,
+  effective_user: u32,
+  secure_bits: u32,
+) -> Thread {
+  require sets.effective & ~sets.permitted == 0
+  require sets.ambient & ~sets.permitted == 0, sets.ambient & ~sets.inheritable == 0
+  claim never panics
+
+  Thread { sets, real_user, effective_user, secure_bits }
 }
 
 // Both versions always give an answer, so no claim below holds for lack of one.

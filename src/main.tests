@@ -1,5 +1,9 @@
 // These tests run the real main on a simulated machine.
 import server/scenarios { CommandResult, run_command }
+import ./capabilities { Mask }
+import ./exec { SetName }
+import ./names
+import ./reference
 
 fn with_tool(scene: fn()) { scenarios.run(main, autostart: false, scene) }
 
@@ -161,11 +165,14 @@ test "the report says how the user ids count" with scenarios {
   })
 }
 
+fn warnings_in(output: Str) -> List<Text> {
+  output.split_text("\n\n").filter_map(part => part.strip_prefix("warning: ")?.replace("\n", " "))
+}
+
 fn printed_warnings(arguments: Str) -> List<Text> {
   ran = run_command("predict {arguments}")
   expect ran.exit_code == 0
-  ran.stdout.split_text("\n\n")
-    .filter_map(part => part.strip_prefix("warning: ")?.replace("\n", " "))
+  warnings_in(ran.stdout)
 }
 
 test "a permitted capability outside the bounding set gets a warning" with scenarios {
@@ -184,7 +191,7 @@ test "ambient that's cleared by a bit that may change no id gets a warning" with
   warning = "if the setuid or setgid bit changes no id, Linux keeps the ambient set, and these "
     + "stay permitted and effective: kill"
   with_tool(() => {
-    for file in ["--setuid 7", "--euid 8 --setuid 8", "--setgid"] {
+    for file in ["--setuid 7", "--euid 8 --setuid 8", "--euid 8 --setuid 7", "--setgid"] {
       expect printed_warnings("{thread} --ambient kill {file}") == [warning]
       expect printed_warnings("{thread} {file}").is_empty()
     }
@@ -204,6 +211,54 @@ test "an exec that Linux would refuse exits with 1, and names what's missing" wi
     expect ran.stdout.starts_with("exec fails with EPERM")
     expect ran.stdout.ends_with(":\n  net_raw\n")
   })
+}
+
+fn arguments_for(exec: Exec) -> Text {
+  Exec { thread, file } = exec
+  var text = "--uid {thread.real_user} --euid {thread.effective_user}"
+  text.add(" --secure-bits {thread.secure_bits}")
+  for name in SetName.all { text.add(" --{name.name} {thread.sets.get(name).hex(16)}") }
+  if file.has_capabilities {
+    text.add(" --file-permitted {file.permitted.hex(16)}")
+    text.add(" --file-inheritable {file.inheritable.hex(16)}")
+  }
+
+  if file.is_effective { text.add(" --file-effective") }
+  if file.is_setuid { text.add(" --setuid {file.owner}") }
+  if file.is_setgid { text.add(" --setgid") }
+  text
+}
+
+fn listed(mask: Mask) -> Text { names.list(mask).join(", ") }
+
+fn check_command(exec: Exec) {
+  ran = run_command("predict {arguments_for(exec)}")
+  unwrapped = ran.stdout.words().list().join(" ")
+  match reference.predict(exec) {
+    :refused(missing) => {
+      expect (ran.exit_code, ran.stderr) == (1, "")
+      expect unwrapped.starts_with("exec fails with EPERM")
+      expect unwrapped.ends_with(": {listed(missing)}")
+    }
+    :runs(after) => {
+      expect (ran.exit_code, ran.stderr) == (0, "")
+      expect ran.stdout.lines()[..5].map(line => line.words().list().join(" "))
+        == SetName.all.map(name => "{name.name} 0x{after.get(name).hex(16)}")
+
+      unbounded = after.permitted & ~exec.thread.sets.bounding
+      warning = warnings_in(ran.stdout).first_where(text => text.starts_with("the bounding set"))
+      expect (warning is none) == (unbounded == 0)
+      expect if warning is some(text) { text.ends_with(": {listed(unbounded)}") }
+    }
+  }
+}
+
+test "any exec that's typed in gets the reference's answer" (exec: Exec) with scenarios {
+  with_tool(() => check_command(exec))
+}
+
+test "so do execs whose sets are dense and mixed" with scenarios {
+  with_tool(() => for exec in bench.generate(60, 7) { check_command(exec) })
 }
 
 fn expect_usage_error(arguments: Str, message: Str) {

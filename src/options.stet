@@ -48,6 +48,9 @@ pub PredictOptions is cli.Cli {
 }
 
 pub fn PredictOptions.exec(self) -> Exec {
+  // Options that were accepted always describe a thread and a file that can exist.
+  claim never panics
+
   sets = Sets {
     permitted: @permitted.mask,
     effective: @effective.mask,
