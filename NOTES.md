@@ -24,7 +24,7 @@
 4. My effective set is either my new permitted set or my new ambient set.
 5. A file can't hand me a capability outside my bounding set. I can only have one after exec if it
    was already in my own inheritable set.
-6. The rule that's given for a bit never contradicts the set that's printed.
+6. The rule that's given for a bit is true of it, and never contradicts the set that's printed.
 
 ## Other rules
 

@@ -87,30 +87,52 @@ cores. test/policy_checker.stet times the first column.
 
 These hold for every file, and every thread that can exist, which is one whose effective set is
 within permitted, and whose ambient set is within permitted and inheritable. The claims are in
-src/guarantees.stet, src/packed.stet, src/packed_batch.stet and src/reference_lanes.stet.
+src/guarantees.stet, src/packed.stet, src/packed_batch.stet, src/reference_lanes.stet and
+src/options.stet.
 
 - The packed and reference versions always give an answer for an exec, and it's the same one.
 - Either version's `predict_all` returns those same answers, in order. So does a `Batch`, for each
-  exec that was added before its last `predict_all`.
+  exec that was added before its last `predict_all`, even after more have been added.
 - An exec is refused exactly when the file has the effective flag, and permits a capability that's
-  neither in the bounding set nor in both inheritable sets.
+  neither in the bounding set nor in both inheritable sets. The refusal has just those capabilities.
+- No secure-bit but noroot changes an answer. With noroot, no user id does, nor the file's owner.
+- Options that were accepted always make an exec, without a panic.
 
-And after any exec that isn't refused:
+Below, a thread is *treated as root* if noroot is off, and either its real user is root, or its new
+effective user is root and the file carries no capabilities. After any exec that isn't refused:
 
 - Ambient is empty if the file is setuid, is setgid or carries capabilities. Otherwise it's unchanged.
 - Ambient is within both permitted and inheritable.
-- Effective equals the new permitted set or the new ambient set.
+- A thread that's treated as root is permitted exactly its bounding and inheritable sets.
+- Any other is permitted exactly its new ambient set, what the file permits within the bounding set,
+  and what's in both inheritable sets.
+- Effective is the new permitted set if the file has the effective flag, or if the thread is treated
+  as root and its new effective user is root. Otherwise it's the new ambient set.
 - The file's permitted set never brings in a capability from outside the bounding set. One can
   still be permitted, as on Linux, but only if it was in the thread's own inheritable set.
 - Inheritable and bounding are unchanged.
-- If the file has no capabilities, nothing new is permitted unless root is involved and noroot is off.
-- The rule that's found for each bit is a `+` rule exactly when the bit is set.
+- If the file has no capabilities, nothing new is permitted unless noroot is off and the real or new
+  effective user is root.
+- The rule that's found for each bit is a `+` rule exactly when the bit is set. Its condition is true
+  of that bit, and so is the condition of the rule that's found for the user ids.
+- If several rules would permit a capability, the one that's found is the first of ambient, the
+  bounding set and the inheritable set.
+
+The proofs start from an `Exec` value, and stop at its sets and the names of its rules. They assume
+that memory doesn't run out, and that work on several cores has a plain loop's result.
 
 ## What's only tested
 
-- That the reference's rules are those of capabilities(7), including what root gets and which rule
-  is named. The cases were worked out by hand, and haven't been compared with a running kernel.
-- Reading the options, printing the report and its warnings, and the bench.
+- That these rules are those of capabilities(7). The cases were worked out by hand, and haven't been
+  compared with a running kernel.
+- Reading the options, and printing the sets, the words of each rule, the warnings and the exit code.
+  Generated execs go through the whole command, and are compared with the reference.
+- That each name of a capability or a secure-bit has the number that Linux's headers give it.
+- The bench: that one wrong bit stops it, that its times and rates are right on a clock that the test
+  drives, and that a seed gives the same count of refusals on one, three and four cores.
 
-On each run, `predict` checks that the thread can exist, and `bench` compares the two versions'
-answers.
+## What's checked at run time
+
+- `predict` checks that the thread can exist. So does building a `Thread` in a policy checker.
+- `bench` compares the two versions' answers for every exec, and panics if any differ.
+- `Batch.outcome` panics for an exec that was added after the last `predict_all`.
