@@ -279,6 +279,11 @@ test "a thread that can't exist, or a wrong option, exits with 2" with scenarios
   })
 }
 
+test "a set that starts with a minus is refused, and the message says what to write"
+    with scenarios {
+  with_tool(() => expect_usage_error("predict --uid 0 --bounding=-sys_admin", "all,-sys_admin"))
+}
+
 test "bench reports on both versions" with scenarios {
   with_tool(() => {
     ran = run_command("bench --count 3 --seed 9")
