@@ -284,6 +284,26 @@ test "a set that starts with a minus is refused, and the message says what to wr
   with_tool(() => expect_usage_error("predict --uid 0 --bounding=-sys_admin", "all,-sys_admin"))
 }
 
+// Someone who is told that a service holds less than it does would stop hardening it too soon.
+test "taking capabilities out of the bounding set never loses one that wasn't named" (
+  first: Mask,
+  others: List<Mask>,
+  starts_with_all: Bool,
+) with scenarios {
+  var items: List<Text> = if starts_with_all { ["all"] } else { [] }, kept = names.all_named
+  for removed in [first] + others {
+    items.push("-0x{removed.hex(1)}")
+    kept &= ~removed
+  }
+
+  with_tool(() => {
+    ran = run_command("predict --uid 0 --bounding={items.join(",")}")
+    if starts_with_all or ran.exit_code != 2 {
+      expect ran.stdout.starts_with("permitted    0x{kept.hex(16)}\n")
+    }
+  })
+}
+
 test "bench reports on both versions" with scenarios {
   with_tool(() => {
     ran = run_command("bench --count 3 --seed 9")
