@@ -44,7 +44,8 @@ keeps them out.
 
 A set is a list with commas. Each item is a name (`net_raw` or `CAP_NET_RAW`), a number (`cap_41`),
 a mask (`0x3000`, or the 16 digits of /proc/PID/status), `all` or `none`. A `-` before an item takes
-it away. Any `--file-` option means that the file carries capabilities, even with an empty set.
+it away from those before it, as in `all,-sys_admin`, so a list can't start with one. Any `--file-`
+option means that the file carries capabilities, even with an empty set.
 
 It exits with 0 if the exec runs, 1 if Linux would refuse it with EPERM, 2 for a wrong option or a
 thread that can't exist, and 3 if the output was lost.

@@ -71,9 +71,13 @@ pub CapabilityList is Shown {
 }
 
 pub CapabilityList is FromText {
-  misfit = "must be capability names with commas, a hex mask such as 0x3000, all or none"
+  misfit = "must be capability names with commas, a hex mask such as 0x3000, all or none. "
+    + "A minus can't come first, so write all,-sys_admin for all but one"
 
   fn read(text: Str) -> CapabilityList? {
+    // With nothing before it, a minus could take from the option's default or from the empty set.
+    if text.starts_with("-") { return none }
+
     var mask: Mask = 0
     for item in text.lower_ascii().split(',') {
       if item.strip_prefix("-") is some(removed) {

@@ -92,7 +92,7 @@ test "names have the kernel's numbers" {
 
 test "a list is read from left to right" {
   expect mask_of("all,-chown,-0x6") == 0x1ff_ffff_fff8
-  expect mask_of("-chown,chown") == 1
+  expect mask_of("none,-chown,chown") == 1
   expect mask_of("chown,chown") == 1
 }
 
@@ -105,6 +105,7 @@ test "a mask reads back from its names and from its hex" (mask: Mask) {
 test "what isn't clearly a set is refused" {
   expect mask_of(each("", ",", "chown,", "-", "--chown", "chwon", "cap_", "cap_all", "é")) is none
   expect mask_of(each("13", "3000", "0x", "0xg", "0x+1", "0x10000000000000000", "cap_64")) is none
+  expect mask_of(each("-chown", "-0x1", "-chown,-kill", "-chown,chown", "kill,--chown")) is none
 }
 
 test "secure-bits are read by name or by number" {
