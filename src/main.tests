@@ -213,6 +213,18 @@ test "an exec that Linux would refuse exits with 1, and names what's missing" wi
   })
 }
 
+// Linux was seen to run this exec, since it drops the bits of a file's sets that it doesn't know.
+test "a refusal that rests only on bits with no name gets a warning" with scenarios {
+  warning =
+    "Linux ignores a file's capabilities that it doesn't know, so the exec runs on a kernel "
+      + "that knows none of these. To predict that, take them out of --file-permitted."
+  with_tool(() => {
+    ran = run_command("predict --uid 0 --file-permitted net_raw,cap_41 --file-effective")
+    expect ran.exit_code == 1
+    expect warnings_in(ran.stdout.trim_end()) == [warning]
+  })
+}
+
 fn arguments_for(exec: Exec) -> Text {
   Exec { thread, file } = exec
   var text = "--uid {thread.real_user} --euid {thread.effective_user}"
