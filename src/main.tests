@@ -1,7 +1,7 @@
 // These tests run the real main on a simulated machine.
 import server/scenarios { CommandResult, run_command }
 import ./capabilities { Mask }
-import ./exec { SetName }
+import ./exec { File, Outcome, SetName, Sets, Thread }
 import ./names
 import ./reference
 
@@ -271,6 +271,54 @@ test "any exec that's typed in gets the reference's answer" (exec: Exec) with sc
 
 test "so do execs whose sets are dense and mixed" with scenarios {
   with_tool(() => for exec in bench.generate(60, 7) { check_command(exec) })
+}
+
+// A running kernel's threads only have the capabilities that it knows.
+fn with_real_thread(exec: Exec) -> Exec {
+  before = exec.thread.sets
+  sets = Sets {
+    permitted: before.permitted & all_named,
+    effective: before.effective & all_named,
+    inheritable: before.inheritable & all_named,
+    bounding: before.bounding & all_named,
+    ambient: before.ambient & all_named,
+  }
+
+  Exec { ..exec, thread: Thread { ..exec.thread, sets } }
+}
+
+// Linux ignores the bits of a file's sets that it doesn't know, and a setuid or setgid bit that
+// changes no id. Here the file's group is the thread's own.
+fn outcome_on_linux(exec: Exec) -> Outcome {
+  file = File {
+    ..exec.file,
+    permitted: exec.file.permitted & all_named,
+    inheritable: exec.file.inheritable & all_named,
+    is_setuid: exec.file.is_setuid and exec.file.owner != exec.thread.effective_user,
+    is_setgid: false,
+  }
+
+  reference.predict(Exec { ..exec, file })
+}
+
+fn check_against_linux(exec: Exec) {
+  warnings = warnings_in(run_command("predict {arguments_for(exec)}").stdout)
+  is_warned = warnings.any(text => text.contains("Linux"))
+  on_linux = outcome_on_linux(exec)
+  match reference.predict(exec) {
+    :refused(_) => expect is_warned == (on_linux is :runs(_))
+    :runs(after) => expect is_warned or on_linux == :runs(after)
+  }
+}
+
+test "a prediction that Linux wouldn't bear out has a warning" (exec: Exec) with scenarios {
+  with_tool(() => check_against_linux(with_real_thread(exec)))
+}
+
+test "so it has when the sets are dense and mixed" with scenarios {
+  with_tool(
+    () => for exec in bench.generate(100, 8) { check_against_linux(with_real_thread(exec)) }
+  )
 }
 
 fn expect_usage_error(arguments: Str, message: Str) {
