@@ -15,6 +15,10 @@
 3. **What if the exec can't happen?** The spec is silent. Linux fails it with EPERM if the file's
    effective flag is set and the thread can't get all of the file's permitted set, even for root.
    The tool says so, and gives no sets.
+4. **Should a file's bits 41 to 63 be ignored?** The spec has 64-bit masks, so they follow the same
+   rules as the rest. Linux ignores those that it doesn't know, so it runs a file that the tool
+   refuses only for them. Such a refusal has a warning, and still exits with 1. `packed.predict` and
+   a `Batch` give no warnings, so a policy checker has to clear those bits itself.
 
 ## Rules that must always hold
 
@@ -25,14 +29,14 @@
 5. A file can't hand me a capability outside my bounding set. I can only have one after exec if it
    was already in my own inheritable set.
 6. The rule that's given for a bit is true of it, and never contradicts the set that's printed.
+7. If Linux would differ from the report for the reason in question 2 or 4, the report warns me.
 
 ## Other rules
 
 - Where the spec is silent, the rules are those of capabilities(7).
 - Of the secure-bits, only noroot changes a result. Any other of the 32 bits is accepted.
 - `all` is the 41 capabilities that have names, up to checkpoint_restore.
-- Bits 41 to 63 follow the same rules as the rest, though a kernel ignores those that it doesn't
-  know. The report only explains such a bit if some input has it.
+- The report only explains one of bits 41 to 63 if some input has it.
 - If several rules would grant a bit, the report gives one. For permitted, the order is ambient, the
   bounding set, and then the inheritable set.
 - A bare number such as `13` isn't a set, since it could be a mask or a capability's number.

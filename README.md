@@ -51,7 +51,7 @@ It exits with 0 if the exec runs, 1 if Linux would refuse it with EPERM, 2 for a
 thread that can't exist, and 3 if the output was lost.
 
 It follows capabilities(7). It doesn't model no_new_privs, nosuid mounts, ptrace, user namespaces or
-security modules. [NOTES.md](NOTES.md) has three cases that the spec leaves in doubt.
+security modules. [NOTES.md](NOTES.md) has four cases that the spec leaves in doubt.
 
 ## Timing the two versions
 

@@ -245,9 +245,9 @@ fn listed(mask: Mask) -> Text { names.list(mask).join(", ") }
 
 fn check_command(exec: Exec) {
   ran = run_command("predict {arguments_for(exec)}")
-  unwrapped = ran.stdout.words().list().join(" ")
   match reference.predict(exec) {
     :refused(missing) => {
+      unwrapped = ran.stdout.cut_text("\n\nwarning: ").0.words().list().join(" ")
       expect (ran.exit_code, ran.stderr) == (1, "")
       expect unwrapped.starts_with("exec fails with EPERM")
       expect unwrapped.ends_with(": {listed(missing)}")

@@ -18,7 +18,7 @@ pub fn describe_run(exec: Exec, after: Sets) -> Text {
     text.add("{name.name.pad_end(12)} 0x{after.get(name).hex(16)}\n")
   }
 
-  for warning in warnings(exec, after) { text.add("\n{wrapped("warning: {warning}", "")}") }
+  for warning in warnings(exec, after) { text.add(describe_warning(warning)) }
 
   text.add("\nuser ids: {reference.root_rule(exec).reason}\n")
   for name in SetName.all {
@@ -27,6 +27,8 @@ pub fn describe_run(exec: Exec, after: Sets) -> Text {
 
   text
 }
+
+fn describe_warning(warning: Str) -> Text { "\n{wrapped("warning: {warning}", "")}" }
 
 // The two results that could mislead someone who relies on them. NOTES.md has a question on each.
 fn warnings(exec: Exec, after: Sets) -> List<Text> {
@@ -103,10 +105,16 @@ fn wrapped(text: Str, indent: Str) -> Text {
 }
 
 pub fn describe_refusal(missing: Mask) -> Text {
-  """
+  refusal = """
     exec fails with EPERM, and the thread keeps the sets that it had.
     The file's effective flag is set, so it needs all of its permitted set. These are outside the
     bounding set, and aren't inheritable in both the thread and the file:
     {wrapped(names.list(missing).join(", "), "  ")}
     """
+
+  if missing & all_named != 0 { return refusal }
+  warning =
+    "Linux ignores a file's capabilities that it doesn't know, so the exec runs on a kernel "
+      + "that knows none of these. To predict that, take them out of --file-permitted."
+  refusal + describe_warning(warning)
 }
