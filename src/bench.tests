@@ -92,3 +92,38 @@ test "the report has each version's true time and rate, at any count"
   expect rows.has("reference {reference_call} {reference_call} 0.0% {rounds} 25.0 Mexecs/s")
   expect rows.has("packed {packed_call} {packed_call} 0.0% {rounds} 100 Mexecs/s 4.00x faster")
 }
+
+port Cache {
+  load(batch: [Exec])
+}
+
+// A clock on which the first call on each batch takes longer, as it does on a real processor.
+shared type ColdClock { cold_ns: Int, elapsed_ns: Int = 1_000_000, loaded: Exec? = none }
+
+ColdClock is FineClock {
+  fn nanos(self) -> Int { @elapsed_ns }
+}
+
+ColdClock is Cache {
+  fn load(edit self, batch: [Exec]) {
+    @elapsed_ns += 30_000 + (if @loaded == batch[0] { 0 } else { @cold_ns })
+    @loaded = batch[0]
+  }
+}
+
+fn predict_from_cache(execs: [Exec]) -> List<Outcome> {
+  Cache.load(execs)
+  packed.predict_all(execs)
+}
+
+// The table puts a comparison in parentheses if it shows no real difference.
+fn expect_a_draw(count: Count) {
+  text = run_with(count, 1, execs => predict_from_cache(execs), execs => predict_from_cache(execs))
+  row = text.lines().first_where(line => line.starts_with("packed ")) else panic("no row")
+  expect row.ends_with(")")
+}
+
+test "a version isn't reported to be faster than itself"
+    with FineClock, Cache = ColdClock { cold_ns: 4000 } {
+  expect_a_draw(min_rounds * batch_size)
+}
