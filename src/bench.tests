@@ -97,8 +97,14 @@ port Cache {
   load(batch: [Exec])
 }
 
-// A clock on which the first call on each batch takes longer, as it does on a real processor.
-shared type ColdClock { cold_ns: Int, elapsed_ns: Int = 1_000_000, loaded: Exec? = none }
+// A clock on which a call's time depends on what came before it, as it does on a real processor.
+shared type ColdClock {
+  cold_ns: Int = 0,    // This is added to the first call on each batch,
+  second_ns: Int = 0,  // and this to every second call.
+  elapsed_ns: Int = 1_000_000,
+  loaded: Exec? = none,
+  is_second: Bool = false,
+}
 
 ColdClock is FineClock {
   fn nanos(self) -> Int { @elapsed_ns }
@@ -107,7 +113,9 @@ ColdClock is FineClock {
 ColdClock is Cache {
   fn load(edit self, batch: [Exec]) {
     @elapsed_ns += 30_000 + (if @loaded == batch[0] { 0 } else { @cold_ns })
+    if @is_second { @elapsed_ns += @second_ns }
     @loaded = batch[0]
+    @is_second = not @is_second
   }
 }
 
@@ -126,4 +134,10 @@ fn expect_a_draw(count: Count) {
 test "a version isn't reported to be faster than itself"
     with FineClock, Cache = ColdClock { cold_ns: 4000 } {
   expect_a_draw(min_rounds * batch_size)
+}
+
+test "neither version gains from its place in a round, however the run is split up" {
+  (cold_ns, second_ns) = each((9000, 0), (-9000, 0), (0, 9000), (0, -9000))
+  count: Count = each(batch_size, 2 * batch_size + 1, 15 * batch_size, 31 * batch_size)
+  with FineClock, Cache = ColdClock { cold_ns, second_ns } { expect_a_draw(count) }
 }
