@@ -43,5 +43,5 @@
 - An option that's given twice is an error.
 - A seed always gives the same execs, on any number of cores.
 - Asking a `Batch` for an exec that was added after its last `predict_all` panics.
-- A bench times each version once on each batch, which is one round. A run with under 30 batches
-  repeats them, to get at least 30 rounds.
+- A bench times each version once on each batch, which is one round, and they take turns to go
+  first. A run with under 30 full batches repeats them, to get at least 30 rounds.

@@ -92,6 +92,7 @@ fn time_round(
 // Times and compares the two versions on one batch, of a run that has `count` execs in all.
 fn measure(
   batch: [Exec],
+  batch_number: Size,
   count: Count,
   by_reference: fn([Exec]) -> List<Outcome>,
   by_packed: fn([Exec]) -> List<Outcome>,
@@ -99,27 +100,38 @@ fn measure(
   rounds = (min_rounds * batch.size).ceil_div(count)
   calls = batch_size.ceil_div(count)  // One call on a few execs is too short for the clock.
   var results = Results {}
-  for _ in 0..rounds {
-    expected = time_round(batch, calls, edit results.reference_ns, by_reference)
-    outcomes = time_round(batch, calls, edit results.packed_ns, by_packed)
-    if outcomes != expected { panic("the packed and reference versions differ") }
-    results.refused = outcomes.count(outcome => outcome is :refused(_))
+  for round in 0..rounds {
+    // The first call on a batch is slower, so the versions take turns to go first.
+    (first, second) = if (batch_number + round) % 2 == 0 {
+      (
+        time_round(batch, calls, edit results.reference_ns, by_reference),
+        time_round(batch, calls, edit results.packed_ns, by_packed),
+      )
+    } else {
+      (
+        time_round(batch, calls, edit results.packed_ns, by_packed),
+        time_round(batch, calls, edit results.reference_ns, by_reference),
+      )
+    }
+
+    if first != second { panic("the packed and reference versions differ") }
+    results.refused = first.count(outcome => outcome is :refused(_))
   }
 
   results
 }
 
-// Some execs that haven't been generated yet.
-data Stretch { rng: Rng, size: Size }
+// Some execs that haven't been generated yet, and the number of the batch that they start with.
+data Stretch { rng: Rng, size: Size, batch_number: Size = 0 }
 
 // Splits off the first batch. Skipping its execs is quicker than keeping them, and only this
 // step can't be shared among cores.
 fn Stretch.next_batch(edit self) -> Stretch? {
   if @size == 0 { return none }
-  batch = Stretch { rng: @rng, size: min(@size, batch_size) }
+  batch = Stretch { ..self, size: min(@size, batch_size) }
   var rng = @rng
   for _ in 0..batch.size { _ = any_exec(edit rng) }
-  self = Stretch { rng, size: @size - batch.size }
+  self = Stretch { rng, size: @size - batch.size, batch_number: @batch_number + 1 }
   batch
 }
 
@@ -140,7 +152,7 @@ fn measure_all(
     Stretch.next_batch,
     :any_order,
     Results {},
-    (take batch) => measure(batch.execs(), count, by_reference, by_packed),
+    (take batch) => measure(batch.execs(), batch.batch_number, count, by_reference, by_packed),
     (edit results, take more) => results.add(more),
   )
 
