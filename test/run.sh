@@ -28,8 +28,11 @@ expect_exit 2 "$PROGRAM" predict --uid 1000 --ambient net_raw
 expect_text err '--ambient has to be within'
 
 if [ -w /dev/full ]; then
-  expect_exit 3 sh -c '"$PROGRAM" predict --uid 0 > /dev/full'
-  expect_text err 'the output was lost'
+  refused='predict --uid 0 --bounding none --file-permitted net_raw --file-effective'
+  for arguments in 'predict --uid 0' "$refused" 'bench --count 1' --help 'predict --help'; do
+    expect_exit 3 sh -c '"$PROGRAM" '"$arguments"' > /dev/full'
+    expect_text err 'the output was lost'
+  done
 fi
 
 expect_exit 0 "$PROGRAM" --help
