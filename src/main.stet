@@ -25,7 +25,18 @@ fn predict(exec: Exec) -> u8 {
   }
 }
 
-fn run(command: Command) -> u8 {
+// The help is written like any other output, so that losing it has the same exit code.
+fn help_or_usage_error(stop: cli.Error) -> u8 {
+  if stop.reason is not :help { return cli.report(stop) }
+  io.write_stdout(stop.help.map(line => "{line.unquoted()}\n").join(""))
+  0
+}
+
+fn run() -> u8 {
+  command = cli.read<Command>("execcaps", reject_repeats: true, prints_help: false) catch e {
+    return help_or_usage_error(e)
+  }
+
   match command {
     :predict(given) => predict(given.exec())
     :bench(given) => {
@@ -36,8 +47,7 @@ fn run(command: Command) -> u8 {
 }
 
 fn main() -> u8 {
-  command = cli.read<Command>("execcaps", reject_repeats: true) catch e { return cli.report(e) }
-  run(command) catch e {
+  run() catch e {
     io.report(exit_output_lost, "execcaps: the output was lost: {e}")
   }
 }
