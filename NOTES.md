@@ -12,6 +12,7 @@
    does the formula in capabilities(7), so it does. Linux itself goes by the ids, and keeps ambient
    when, say, a user runs their own setuid file. There the prediction can be too small, so the
    report has a warning whenever ambient is cleared only by a bit that may change no id.
+   `packed.predict` and a `Batch` give no warnings, so a policy checker isn't told.
 3. **What if the exec can't happen?** The spec is silent. Linux fails it with EPERM if the file's
    effective flag is set and the thread can't get all of the file's permitted set, even for root.
    The tool says so, and gives no sets.
@@ -19,6 +20,10 @@
    rules as the rest. Linux ignores those that it doesn't know, so it runs a file that the tool
    refuses only for them. Such a refusal has a warning, and still exits with 1. `packed.predict` and
    a `Batch` give no warnings, so a policy checker has to clear those bits itself.
+5. **Should an ordinary file get a warning if the real and effective users differ?** The tool keeps
+   ambient, as capabilities(7) does, and gives none. Older kernels, before about 6.17, are thought to
+   count that exec as setuid and clear ambient, which would make the prediction too large. That
+   hasn't been tried, since it needs a second user.
 
 ## Rules that must always hold
 
@@ -40,7 +45,7 @@
 - If several rules would grant a bit, the report gives one. For permitted, the order is ambient, the
   bounding set, and then the inheritable set.
 - A bare number such as `13` isn't a set, since it could be a mask or a capability's number.
-- An option that's given twice is an error.
+- An option with a value is an error if it's given twice. A flag may be repeated.
 - A seed always gives the same execs, on any number of cores.
 - Asking a `Batch` for an exec that was added after its last `predict_all` panics.
 - A bench times each version once on each batch, which is one round, and they take turns to go

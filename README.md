@@ -51,7 +51,8 @@ It exits with 0 if the exec runs, 1 if Linux would refuse it with EPERM, 2 for a
 thread that can't exist, and 3 if the output was lost.
 
 It follows capabilities(7). It doesn't model no_new_privs, nosuid mounts, ptrace, user namespaces or
-security modules. [NOTES.md](NOTES.md) has four cases that the spec leaves in doubt.
+security modules. Linux ignores a `#!` script's own bits and capabilities, so describe its interpreter
+as the file. [NOTES.md](NOTES.md) has five cases that the spec leaves in doubt.
 
 ## Timing the two versions
 
@@ -75,6 +76,9 @@ smaller:
     for exec in execs { batch.add(exec) }
     batch.predict_all()
     first = batch.outcome(0)
+
+Neither gives the command's warnings. In particular, Linux keeps ambient if a setuid or setgid bit
+changes no id, so a thread can then hold more than these answers say.
 
 Both use all cores for a large batch. These figures are for 200 passes over a million execs, on four
 cores. test/policy_checker.stet times the first column.
@@ -124,13 +128,16 @@ that memory doesn't run out, and that work on several cores has a plain loop's r
 
 ## What's only tested
 
-- That these rules are those of capabilities(7). The cases were worked out by hand, and haven't been
-  compared with a running kernel.
+- That these rules are those of capabilities(7). The cases were worked out by hand. Once, outside
+  the tests, 4,000 execs by root, with and without noroot, were compared with Linux 7.3. They differed
+  only where the report has a warning. No other user id has been compared with a kernel.
 - Reading the options, and printing the sets, the words of each rule, the warnings and the exit code.
-  Generated execs go through the whole command, and are compared with the reference.
+  Generated execs go through the whole command. They're compared with the reference, and have to get
+  a warning where a model of Linux differs from it.
 - That each name of a capability or a secure-bit has the number that Linux's headers give it.
 - The bench: that one wrong bit stops it, that its times and rates are right on a clock that the test
-  drives, and that a seed gives the same count of refusals on one, three and four cores.
+  drives, that neither version gains by going first or second, and that a seed gives the same count
+  of refusals on one, three and four cores.
 
 ## What's checked at run time
 
