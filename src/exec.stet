@@ -30,7 +30,13 @@ pub fn Sets.get(self, name: SetName) -> Mask {
 }
 
 // Linux never lets a thread's sets break these conditions.
-pub data Thread { sets: Sets, real_user: UserId, effective_user: UserId, secure_bits: u32 = 0 }
+pub data Thread {
+  sets: Sets,
+  real_user: UserId,
+  effective_user: UserId,
+  secure_bits: u32 = 0,
+  no_new_privs: Bool = false,
+}
   where is_subset(sets.effective, sets.permitted),
     is_subset(sets.ambient, sets.permitted & sets.inheritable)
 

@@ -13,8 +13,8 @@ import ./reference { Rule }
 spec fn real_user_is_root(exec: Exec) -> Bool { exec.thread.real_user == 0 }
 
 spec fn runs_as_root(exec: Exec) -> Bool {
-  (exec.file.is_setuid and exec.file.owner == 0)
-    or (not exec.file.is_setuid and exec.thread.effective_user == 0)
+  changes_user = exec.file.is_setuid and not exec.thread.no_new_privs
+  (changes_user and exec.file.owner == 0) or (not changes_user and exec.thread.effective_user == 0)
 }
 
 spec fn has_noroot(exec: Exec) -> Bool { exec.thread.secure_bits & 1 == 1 }
@@ -26,18 +26,24 @@ spec fn is_treated_as_root(exec: Exec) -> Bool {
     and (real_user_is_root(exec) or (runs_as_root(exec) and not exec.file.has_capabilities))
 }
 
+// What's left of a permitted set once no_new_privs, if it's set, has cut it down.
+spec fn after_cut(exec: Exec, permitted: Mask) -> Mask {
+  if exec.thread.no_new_privs { permitted & exec.thread.sets.permitted } else { permitted }
+}
+
 // The claims below are about every Thread, so that type mustn't rule out one that Linux allows.
 pub fn any_real_thread_fits(
   sets: Sets,
   real_user: u32,
   effective_user: u32,
   secure_bits: u32,
+  no_new_privs: Bool,
 ) -> Thread {
   require sets.effective & ~sets.permitted == 0
   require sets.ambient & ~sets.permitted == 0, sets.ambient & ~sets.inheritable == 0
   claim never panics
 
-  Thread { sets, real_user, effective_user, secure_bits }
+  Thread { sets, real_user, effective_user, secure_bits, no_new_privs }
 }
 
 // Both versions always give an answer, so no claim below holds for lack of one.
@@ -127,7 +133,7 @@ pub proof fn root_gets_the_bounding_and_inheritable_sets(exec: Exec, after: Sets
   require packed.predict(exec) == :runs(after)
   require is_treated_as_root(exec)
 
-  claim after.permitted == exec.thread.sets.bounding | exec.thread.sets.inheritable
+  claim after.permitted == after_cut(exec, exec.thread.sets.bounding | exec.thread.sets.inheritable)
 }
 
 pub proof fn others_get_ambient_and_what_the_file_grants(exec: Exec, after: Sets) {
@@ -135,23 +141,25 @@ pub proof fn others_get_ambient_and_what_the_file_grants(exec: Exec, after: Sets
   require not is_treated_as_root(exec)
 
   claim after.permitted
-    == after.ambient
-      | (exec.file.permitted & exec.thread.sets.bounding)
-      | (exec.file.inheritable & exec.thread.sets.inheritable)
+    == after.ambient | after_cut(
+      exec,
+      (exec.file.permitted & exec.thread.sets.bounding)
+        | (exec.file.inheritable & exec.thread.sets.inheritable),
+    )
 }
 
 pub proof fn no_secure_bit_but_noroot_matters(a: Exec, b: Exec) {
   require a.file == b.file, a.thread.sets == b.thread.sets
   require a.thread.real_user == b.thread.real_user,
     a.thread.effective_user == b.thread.effective_user
-  require has_noroot(a) == has_noroot(b)
+  require has_noroot(a) == has_noroot(b), a.thread.no_new_privs == b.thread.no_new_privs
 
   claim packed.predict(a) == packed.predict(b)
 }
 
 // Someone who sets noroot relies on this: no user id, not even a setuid file's owner, is special.
 pub proof fn under_noroot_no_user_id_matters(a: Exec, b: Exec) {
-  require has_noroot(a), has_noroot(b)
+  require has_noroot(a), has_noroot(b), a.thread.no_new_privs == b.thread.no_new_privs
   require a.thread.sets == b.thread.sets, a.file == File { ..b.file, owner: a.file.owner }
 
   claim packed.predict(a) == packed.predict(b)
@@ -212,6 +220,8 @@ spec fn is_true_of(rule: Rule, exec: Exec, after: Sets, name: SetName, bit: Capa
   is_inheritable = has(thread.sets.inheritable, bit)
   is_bounded = has(thread.sets.bounding, bit)
   is_offered = is_treated_as_root(exec) or has(file.permitted, bit)
+  is_granted = (is_offered and is_bounded)
+    or (is_inheritable and (is_treated_as_root(exec) or has(file.inheritable, bit)))
   is_permitted = has(after.permitted, bit)
   is_ambient = has(after.ambient, bit)
 
@@ -227,6 +237,7 @@ spec fn is_true_of(rule: Rule, exec: Exec, after: Sets, name: SetName, bit: Capa
     :root_inheritable => is_treated_as_root(exec) and is_inheritable
     :file_permitted => has(file.permitted, bit) and is_bounded
     :both_inheritable => has(file.inheritable, bit) and is_inheritable
+    :withheld => thread.no_new_privs and not was_held and is_granted
     :outside_bounding => is_offered and not is_bounded
     :only_file_inheritable => has(file.inheritable, bit) and not is_inheritable
     :only_thread_inheritable => is_inheritable and not has(file.inheritable, bit)

@@ -2,6 +2,7 @@
 import server/scenarios { CommandResult, run_command }
 import ./capabilities { Mask }
 import ./exec { File, Outcome, SetName, Sets, Thread }
+import ./helpers { mixed_execs }
 import ./names
 import ./reference
 
@@ -99,6 +100,50 @@ test "the report gives the rule behind each bit" with scenarios {
   })
 }
 
+test "the report says what no_new_privs withholds" with scenarios {
+  thread = "--uid 1000 --no-new-privs --permitted kill"
+  file = "--file-permitted kill,net_admin,net_raw --file-effective --setuid 0"
+  expected = """
+    permitted    0x0000000000000020
+    effective    0x0000000000000020
+    inheritable  0x0000000000000000
+    bounding     0x000001ffffffffff
+    ambient      0x0000000000000000
+
+    user ids: neither the real nor the new effective user is root
+
+    permitted
+      + permitted by the file, and in the bounding set
+          kill
+      - withheld by no_new_privs
+          net_admin, net_raw
+      - nothing grants it
+          all others
+
+    effective
+      + permitted, and the file's effective flag is set
+          kill
+      - not in the new permitted set
+          all others
+
+    inheritable
+      - not held before, and exec never adds to this set
+          all
+
+    bounding
+      + held before, and exec leaves this set alone
+          all
+
+    ambient
+      - not held before, and exec never adds to this set
+          all
+
+    """
+  with_tool(() => {
+    expect run_command("predict {thread} {file}") == CommandResult { stdout: expected }
+  })
+}
+
 // Expects the report to list kill first under this line, in this set's section.
 fn expect_reason(arguments: Str, name: Str, line: Str) {
   section = run_command("predict {arguments}").stdout
@@ -191,12 +236,26 @@ test "ambient that's cleared by a bit that may change no id gets a warning" with
   warning = "if the setuid or setgid bit changes no id, Linux keeps the ambient set, and these "
     + "stay permitted and effective: kill"
   with_tool(() => {
-    for file in ["--setuid 7", "--euid 8 --setuid 8", "--euid 8 --setuid 7", "--setgid"] {
+    for file in [
+      "--setuid 7",
+      "--euid 8 --setuid 8",
+      "--euid 8 --setuid 7",
+      "--setgid",
+      "--no-new-privs --setuid 8",
+      "--no-new-privs --setgid",
+    ] {
       expect printed_warnings("{thread} --ambient kill {file}") == [warning]
       expect printed_warnings("{thread} {file}").is_empty()
     }
 
-    for file in ["", "--setuid 8", "--setuid 8 --setgid", "--setgid --file-effective"] {
+    for file in [
+      "",
+      "--setuid 8",
+      "--setuid 8 --setgid",
+      "--setgid --file-effective",
+      "--no-new-privs",
+      "--no-new-privs --setuid 8 --file-effective",
+    ] {
       expect printed_warnings("{thread} --ambient kill {file}".trim()).is_empty()
     }
   })
@@ -230,6 +289,7 @@ fn arguments_for(exec: Exec) -> Text {
   var text = "--uid {thread.real_user} --euid {thread.effective_user}"
   text.add(" --secure-bits {thread.secure_bits}")
   for name in SetName.all { text.add(" --{name.name} {thread.sets.get(name).hex(16)}") }
+  if thread.no_new_privs { text.add(" --no-new-privs") }
   if file.has_capabilities {
     text.add(" --file-permitted {file.permitted.hex(16)}")
     text.add(" --file-inheritable {file.inheritable.hex(16)}")
@@ -270,7 +330,7 @@ test "any exec that's typed in gets the reference's answer" (exec: Exec) with sc
 }
 
 test "so do execs whose sets are dense and mixed" with scenarios {
-  with_tool(() => for exec in bench.generate(60, 7) { check_command(exec) })
+  with_tool(() => for exec in mixed_execs(60, 7) { check_command(exec) })
 }
 
 // A running kernel's threads only have the capabilities that it knows.
@@ -288,13 +348,15 @@ fn with_real_thread(exec: Exec) -> Exec {
 }
 
 // Linux ignores the bits of a file's sets that it doesn't know, and a setuid or setgid bit that
-// changes no id. Here the file's group is the thread's own.
+// changes no id, as none does under no_new_privs. Here the file's group is the thread's own.
 fn outcome_on_linux(exec: Exec) -> Outcome {
   file = File {
     ..exec.file,
     permitted: exec.file.permitted & all_named,
     inheritable: exec.file.inheritable & all_named,
-    is_setuid: exec.file.is_setuid and exec.file.owner != exec.thread.effective_user,
+    is_setuid: exec.file.is_setuid
+      and exec.file.owner != exec.thread.effective_user
+      and not exec.thread.no_new_privs,
     is_setgid: false,
   }
 
@@ -316,9 +378,7 @@ test "a prediction that Linux wouldn't bear out has a warning" (exec: Exec) with
 }
 
 test "so it has when the sets are dense and mixed" with scenarios {
-  with_tool(
-    () => for exec in bench.generate(100, 8) { check_against_linux(with_real_thread(exec)) }
-  )
+  with_tool(() => for exec in mixed_execs(100, 8) { check_against_linux(with_real_thread(exec)) })
 }
 
 fn expect_usage_error(arguments: Str, message: Str) {

@@ -23,6 +23,7 @@ pub data PredictOptions {
   bounding: CapabilityList = CapabilityList { mask: names.all_named },  // its bounding set
   ambient: CapabilityList = no_capabilities,  // its ambient set
   secure_bits: SecureBits = SecureBits { bits: 0 },  // its secure-bits, as in noroot or 0x2f
+  no_new_privs: Bool,  // its no_new_privs flag is set
   file_permitted: CapabilityList?,  // the file's permitted set
   file_inheritable: CapabilityList?,  // the file's inheritable set
   file_effective: Bool,  // the file's effective flag is set
@@ -64,6 +65,7 @@ pub fn PredictOptions.exec(self) -> Exec {
     real_user: @uid,
     effective_user: @euid else @uid,
     secure_bits: @secure_bits.bits,
+    no_new_privs: @no_new_privs,
   }
 
   file = File {

@@ -18,12 +18,14 @@ pub inline fn predict(exec: Exec) -> Outcome {
   proof same_members_are_equal(missing, reference.missing_set(exec))
   if missing != 0 { return :refused(missing) }
 
-  becomes_root = (if file.is_setuid { file.owner } else { thread.effective_user }) == root
+  changes_user = file.is_setuid & (not thread.no_new_privs)
+  becomes_root = (if changes_user { file.owner } else { thread.effective_user }) == root
   gets_all = (thread.secure_bits & noroot == 0)
     & ((thread.real_user == root) | (becomes_root & (not file.has_capabilities)))
 
   ambient = before.ambient & ~all_if(file.has_capabilities | file.is_setuid | file.is_setgid)
-  permitted = from_file | ambient | ((before.bounding | before.inheritable) & all_if(gets_all))
+  uncut = from_file | ambient | ((before.bounding | before.inheritable) & all_if(gets_all))
+  permitted = uncut & (before.permitted | all_if(not thread.no_new_privs))
   effective = ambient | (permitted & all_if(file.is_effective | (gets_all & becomes_root)))
   after = Sets { ..before, permitted, effective, ambient }
   proof same_members_are_equal(after.permitted, reference.new_set(exec, :permitted))

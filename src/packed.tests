@@ -19,6 +19,7 @@ test "agrees with the reference on every kind of bit, user and file" {
     real_user: each(0, 1000),
     effective_user: each(0, 1000),
     secure_bits: each(0, 1),
+    no_new_privs: each(false, true),
   }
 
   // The last file asks for no more than it can get, so that it isn't refused.

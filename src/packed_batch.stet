@@ -1,5 +1,5 @@
 // The packed version for a batch that a policy checker keeps. Predicting a large batch is limited
-// by memory, so an exec takes 41 bytes here and its outcome 9, where lists take 80 and 48.
+// by memory, so an exec takes 49 bytes here and its outcome 9, where lists take 80 and 48.
 
 part packed_batch_proof
 
@@ -19,8 +19,9 @@ type Column = [Mask; block_size]
 // A bit for each of a block's execs.
 type Flags = u64
 
-// What the rules read of 64 execs. The threads' permitted and effective sets never matter.
+// What the rules read of 64 execs. The threads' effective sets never matter.
 data Block {
+  permitted: Column = [0; block_size],
   inheritable: Column = [0; block_size],
   bounding: Column = [0; block_size],
   ambient: Column = [0; block_size],
@@ -29,6 +30,7 @@ data Block {
   real_user_is_root: Flags = 0,
   effective_user_is_root: Flags = 0,
   has_noroot: Flags = 0,
+  no_new_privs: Flags = 0,
   has_capabilities: Flags = 0,
   is_effective: Flags = 0,
   owner_is_root: Flags = 0,
@@ -53,6 +55,7 @@ inline fn Block.put(edit self, lane: Lane, exec: Exec) {
   }
 
   Exec { thread, file } = exec
+  @permitted[lane] = thread.sets.permitted
   @inheritable[lane] = thread.sets.inheritable
   @bounding[lane] = thread.sets.bounding
   @ambient[lane] = thread.sets.ambient
@@ -61,6 +64,7 @@ inline fn Block.put(edit self, lane: Lane, exec: Exec) {
   @real_user_is_root = with_flag(@real_user_is_root, lane, thread.real_user == root)
   @effective_user_is_root = with_flag(@effective_user_is_root, lane, thread.effective_user == root)
   @has_noroot = with_flag(@has_noroot, lane, thread.secure_bits & noroot != 0)
+  @no_new_privs = with_flag(@no_new_privs, lane, thread.no_new_privs)
   @has_capabilities = with_flag(@has_capabilities, lane, file.has_capabilities)
   @is_effective = with_flag(@is_effective, lane, file.is_effective)
   @owner_is_root = with_flag(@owner_is_root, lane, file.owner == root)
@@ -86,7 +90,8 @@ inline fn Block.ungranted(self, lane: Lane) -> Mask { @file_permitted[lane] & ~@
 inline fn Block.predict(self, edit answers: Answers) {
   claim answers.are_for(self)
 
-  becomes_root = (@is_setuid & @owner_is_root) | (~@is_setuid & @effective_user_is_root)
+  changes_user = @is_setuid & ~@no_new_privs
+  becomes_root = (changes_user & @owner_is_root) | (~changes_user & @effective_user_is_root)
   gets_all = ~@has_noroot & (@real_user_is_root | (becomes_root & ~@has_capabilities))
   clears_ambient = @has_capabilities | @is_setuid | @is_setgid
   raises_permitted = @is_effective | (gets_all & becomes_root)
@@ -100,6 +105,15 @@ inline fn Block.predict(self, edit answers: Answers) {
       @ungranted(lane)
     } else {
       permitted
+    }
+  }
+
+  // This is a pass of its own, so that a block with nothing to cut never loads the permitted
+  // column.
+  is_cut = @no_new_privs & ~is_refused
+  if is_cut != 0 {
+    for lane in 0..block_size {
+      answers.permitted_or_missing[lane] &= if has(is_cut, lane) { @permitted[lane] } else { ~0 }
     }
   }
 
@@ -132,7 +146,7 @@ inline fn Answers.outcome(self, block: Block, lane: Lane) -> Outcome {
   })
 }
 
-// Asks memory for each cache line of the columns.
+// Asks memory for each cache line of the columns that every block needs.
 inline fn Block.prefetch(self) {
   for lane in 0..block_size by 8 {
     @inheritable.prefetch(lane)

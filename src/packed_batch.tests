@@ -1,6 +1,7 @@
 import sim
 import tasks
 import ./bench
+import ./helpers { with_no_new_privs }
 import ./packed
 
 fn batch_of(execs: [Exec]) -> Batch {
@@ -24,6 +25,17 @@ test "a batch keeps its order across blocks and chunks" {
   execs = bench.generate(u32(chunk + 65), 2)[..each(0, 1, 63, 64, 65, chunk, chunk + 65)]
   var batch = batch_of(execs)
   expect outcomes_of(edit batch) == execs.map(exec => packed.predict(exec))
+}
+
+test "no_new_privs cuts just the execs that have it, however many share a block" {
+  spacing = each(1, 2, 63, 150)
+  var execs = bench.generate(300, 5)
+  for at, edit exec in execs {
+    if at % spacing == 0 { exec = with_no_new_privs(exec) }
+  }
+
+  var batch = batch_of(execs)
+  expect outcomes_of(edit batch) == reference.plain_predict_all(execs)
 }
 
 test "a batch can grow between predictions" {

@@ -4,7 +4,7 @@ part reference_lanes
 
 import masks
 import ./capabilities { Capability, Mask, has, only, same_members_are_equal }
-import ./exec { Exec, Outcome, SetName, Sets, noroot, root }
+import ./exec { Exec, Outcome, SetName, Sets, UserId, noroot, root }
 
 // Why a capability is in a set after exec, or isn't.
 pub table Rule            | is_held: Bool | reason: Str {
@@ -21,6 +21,7 @@ pub table Rule            | is_held: Bool | reason: Str {
   root_inheritable        | true          | "root gets the inheritable set"
   file_permitted          | true          | "permitted by the file, and in the bounding set"
   both_inheritable        | true          | "inheritable in both the thread and the file"
+  withheld                | false         | "withheld by no_new_privs"
   outside_bounding        | false         | "offered, but outside the bounding set"
   only_file_inheritable   | false         | "inheritable in the file, but not in the thread"
   only_thread_inheritable | false         | "inheritable in the thread, but not in the file"
@@ -42,8 +43,15 @@ pub table RootRule | gets_all: Bool | reason: Str {
   real_root        | true           | "the real user is root, so the file's sets count as full"
 }
 
+// The effective user that the new sets are worked out for.
+inline fn acting_user(exec: Exec) -> UserId {
+  Exec { thread, file } = exec
+  changes_user = file.is_setuid & (not thread.no_new_privs)  // `and` would be a slow branch.
+  if changes_user { file.owner } else { thread.effective_user }
+}
+
 pub inline fn root_rule(exec: Exec) -> RootRule {
-  new_user = if exec.file.is_setuid { exec.file.owner } else { exec.thread.effective_user }
+  new_user = acting_user(exec)
   is_real_root = exec.thread.real_user == root
   if not is_real_root and new_user != root { return :not_root }
   if exec.thread.secure_bits & noroot != 0 { return :disabled }
@@ -68,6 +76,7 @@ data Facts {
   file_is_setgid: Bool,
   root_gets_all: Bool,
   root_is_effective: Bool,
+  no_new_privs: Bool,
 }
 
 fn Facts.of(exec: Exec, capability: Capability) -> Facts {
@@ -86,6 +95,7 @@ fn Facts.of(exec: Exec, capability: Capability) -> Facts {
     file_is_setgid: file.is_setgid,
     root_gets_all: root_rule(exec).gets_all,
     root_is_effective: root_rule(exec) is :effective_root,
+    no_new_privs: thread.no_new_privs,
   }
 }
 
@@ -98,6 +108,13 @@ inline fn Facts.ambient_rule(self) -> Rule {
 }
 
 inline fn Facts.permitted_rule(self) -> Rule {
+  // Keeping the uncut rule in a local would stop this from being vectorized.
+  if @no_new_privs and not @in_permitted and @uncut_permitted_rule().is_held { return :withheld }
+  @uncut_permitted_rule()
+}
+
+// Decides whether the capability is permitted, before no_new_privs cuts that set down.
+inline fn Facts.uncut_permitted_rule(self) -> Rule {
   if @ambient_rule().is_held { return :from_ambient }
   if not @root_gets_all { return @file_rule() }
   if @in_bounding { return :root_bounding }

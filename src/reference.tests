@@ -1,5 +1,6 @@
 // The cases of capabilities(7), worked out by hand on four capabilities.
 import ./exec { File, Thread }
+import ./helpers { with_no_new_privs }
 
 const user: u32 = 1000
 
@@ -110,6 +111,34 @@ test "noroot makes root an ordinary user, and no other secure-bit matters" {
   expect predict(exec_of(File { is_setuid: true }, bits: noroot)) == runs(0, 0, 0)
   expect root_rule(exec_of(File {}, root, root, noroot)) == :disabled
   expect predict(exec_of(File {}, root, root, ~noroot)) == runs(0b1111, 0b1111, 0b0001)
+}
+
+test "no_new_privs cuts permitted down to the old set, and effective follows" {
+  exec = with_no_new_privs(exec_of(carrying(0b0110, 0b1000, true)))
+  expect predict(exec) == runs(0b0010, 0b0010, 0)
+  expect rules(exec, :permitted)
+    == [:only_thread_inheritable, :file_permitted, :withheld, :withheld]
+  expect rule(exec, :effective, 2) == :not_permitted
+
+  as_root = with_no_new_privs(exec_of(File {}, root, root))
+  expect predict(as_root) == runs(0b0011, 0b0011, 0b0001)
+  expect rules(as_root, :permitted) == [:from_ambient, :root_bounding, :withheld, :withheld]
+  expect rule(as_root, :permitted, 4) == :outside_bounding
+}
+
+test "no_new_privs refuses the same execs" {
+  expect predict(with_no_new_privs(exec_of(carrying(0b1100, 0, true)))) == :refused(0b1000)
+  expect predict(with_no_new_privs(exec_of(carrying(0b0100, 0, true)))) == runs(0, 0, 0)
+}
+
+test "under no_new_privs a setuid bit changes no user, but still clears ambient" {
+  to_root = with_no_new_privs(exec_of(File { is_setuid: true }))
+  expect predict(to_root) == runs(0, 0, 0)
+  expect root_rule(to_root) == :not_root
+
+  from_root = with_no_new_privs(exec_of(File { is_setuid: true, owner: 33 }, user, root))
+  expect predict(from_root) == runs(0b0011, 0b0011, 0)
+  expect root_rule(from_root) == :effective_root
 }
 
 test "the highest bit follows the same rules" {

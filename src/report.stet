@@ -55,7 +55,12 @@ fn warnings(exec: Exec, after: Sets) -> List<Text> {
 fn linux_may_keep_ambient(exec: Exec) -> Bool {
   Exec { thread, file } = exec
   is_own_file = file.owner == thread.real_user or file.owner == thread.effective_user
-  may_change_no_id = if file.is_setuid { is_own_file } else { file.is_setgid }
+  may_change_no_id = if file.is_setuid {
+    is_own_file or thread.no_new_privs
+  } else {
+    file.is_setgid
+  }
+
   thread.sets.ambient != 0 and not file.has_capabilities and may_change_no_id
 }
 

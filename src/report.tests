@@ -1,5 +1,5 @@
-import ./bench
 import ./exec { File, Thread }
+import ./helpers { mixed_execs }
 import ./names { CapabilityList }
 import ./packed
 
@@ -62,7 +62,7 @@ test "each bit is listed once, under its rule, and those marked as held make up 
 }
 
 test "so it is when the sets are dense and mixed" {
-  for exec in bench.generate(50, 6) { check_report(exec) }
+  for exec in mixed_execs(50, 6) { check_report(exec) }
 }
 
 test "a bit with no name is explained if any one input has it" {
