@@ -19,7 +19,7 @@ fn predict(exec: Exec) -> u8 {
       0
     }
     :refused(missing) => {
-      io.write_stdout(report.describe_refusal(missing))
+      io.write_stdout(report.describe_refusal(exec, missing))
       exit_refused
     }
   }

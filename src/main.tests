@@ -3,6 +3,7 @@ import server/scenarios { CommandResult, run_command }
 import ./capabilities { Mask }
 import ./exec { File, Outcome, SetName, Sets, Thread }
 import ./helpers { mixed_execs }
+import ./linux
 import ./names
 import ./reference
 
@@ -366,6 +367,8 @@ fn outcome_on_linux(exec: Exec) -> Outcome {
 fn check_against_linux(exec: Exec) {
   warnings = warnings_in(run_command("predict {arguments_for(exec)}").stdout)
   is_warned = warnings.any(text => text.contains("Linux"))
+  expect is_warned == (linux.difference(exec) is not none)
+
   on_linux = outcome_on_linux(exec)
   match reference.predict(exec) {
     :refused(_) => expect is_warned == (on_linux is :runs(_))

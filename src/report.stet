@@ -1,7 +1,8 @@
 // The text that `predict` prints.
 import unicode/wrapping
 import ./capabilities { Mask, has, only }
-import ./exec { Exec, SetName, Sets }
+import ./exec { Exec, Outcome, SetName, Sets }
+import ./linux
 import ./names { all_named }
 import ./reference { Rule }
 
@@ -18,8 +19,7 @@ pub fn describe_run(exec: Exec, after: Sets) -> Text {
     text.add("{name.name.pad_end(12)} 0x{after.get(name).hex(16)}\n")
   }
 
-  for warning in warnings(exec, after) { text.add(describe_warning(warning)) }
-
+  text.add(describe_warnings(exec, :runs(after)))
   text.add("\nuser ids: {reference.root_rule(exec).reason}\n")
   for name in SetName.all {
     text.add("\n{name.name}\n{describe_groups(groups(exec, name))}")
@@ -28,12 +28,14 @@ pub fn describe_run(exec: Exec, after: Sets) -> Text {
   text
 }
 
-fn describe_warning(warning: Str) -> Text { "\n{wrapped("warning: {warning}", "")}" }
+fn describe_warnings(exec: Exec, outcome: Outcome) -> Text {
+  warnings(exec, outcome).map(warning => "\n{wrapped("warning: {warning}", "")}").join("")
+}
 
-// The two results that could mislead someone who relies on them. NOTES.md has a question on each.
-fn warnings(exec: Exec, after: Sets) -> List<Text> {
+// The results that could mislead someone who relies on them.
+fn warnings(exec: Exec, outcome: Outcome) -> List<Text> {
   var found = List<Text>()
-  unbounded = after.permitted & ~after.bounding
+  unbounded = if outcome is :runs(after) { after.permitted & ~after.bounding } else { 0 }
   if unbounded != 0 {
     found.push(
       "the bounding set doesn't limit the thread's inheritable set, so these are permitted in "
@@ -41,27 +43,18 @@ fn warnings(exec: Exec, after: Sets) -> List<Text> {
     )
   }
 
-  if linux_may_keep_ambient(exec) {
-    found.push(
-      "if the setuid or setgid bit changes no id, Linux keeps the ambient set, and these stay "
-        + "permitted and effective: {names.list(exec.thread.sets.ambient).join(", ")}"
-    )
+  if linux.difference(exec) is some(difference) {
+    found.push(match difference {
+      :may_keep_ambient =>
+        "if the setuid or setgid bit changes no id, Linux keeps the ambient set, and these stay "
+          + "permitted and effective: {names.list(exec.thread.sets.ambient).join(", ")}"
+      :ignores_unnamed_bits =>
+        "Linux ignores a file's capabilities that it doesn't know, so the exec runs on a kernel "
+          + "that knows none of these. To predict that, take them out of --file-permitted."
+    })
   }
 
   found
-}
-
-// Group ids aren't an input, so any setgid bit may be one that changes nothing.
-fn linux_may_keep_ambient(exec: Exec) -> Bool {
-  Exec { thread, file } = exec
-  is_own_file = file.owner == thread.real_user or file.owner == thread.effective_user
-  may_change_no_id = if file.is_setuid {
-    is_own_file or thread.no_new_privs
-  } else {
-    file.is_setgid
-  }
-
-  thread.sets.ambient != 0 and not file.has_capabilities and may_change_no_id
 }
 
 // A bit with no name is only worth explaining if some input has it. Otherwise it's in no set.
@@ -109,7 +102,7 @@ fn wrapped(text: Str, indent: Str) -> Text {
   rows.map(row => "{indent}{row}\n").join("")
 }
 
-pub fn describe_refusal(missing: Mask) -> Text {
+pub fn describe_refusal(exec: Exec, missing: Mask) -> Text {
   refusal = """
     exec fails with EPERM, and the thread keeps the sets that it had.
     The file's effective flag is set, so it needs all of its permitted set. These are outside the
@@ -117,9 +110,5 @@ pub fn describe_refusal(missing: Mask) -> Text {
     {wrapped(names.list(missing).join(", "), "  ")}
     """
 
-  if missing & all_named != 0 { return refusal }
-  warning =
-    "Linux ignores a file's capabilities that it doesn't know, so the exec runs on a kernel "
-      + "that knows none of these. To predict that, take them out of --file-permitted."
-  refusal + describe_warning(warning)
+  refusal + describe_warnings(exec, :refused(missing))
 }

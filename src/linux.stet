@@ -1,0 +1,25 @@
+// Where Linux is known to differ from a prediction. The command warns of each, and a policy checker
+// can ask.
+import ./exec { Exec }
+import ./names { all_named }
+import ./packed
+
+pub type Difference =
+  | may_keep_ambient  // Ambient is only cleared by a setuid or setgid bit that may change no id.
+  | ignores_unnamed_bits  // The exec is only refused for capabilities that have no name.
+
+// An exec never has both, since only a file with capabilities can be refused.
+pub fn difference(exec: Exec) -> Difference? {
+  if may_keep_ambient(exec) { return :may_keep_ambient }
+  :refused(missing) = packed.predict(exec) else return none
+  if missing & all_named == 0 { :ignores_unnamed_bits } else { none }
+}
+
+// Group ids aren't an input, so any setgid bit may be one that changes nothing.
+fn may_keep_ambient(exec: Exec) -> Bool {
+  Exec { thread, file } = exec
+  is_own_file = file.owner == thread.real_user or file.owner == thread.effective_user
+  may_keep_user = is_own_file or thread.no_new_privs
+  may_change_no_id = if file.is_setuid { may_keep_user } else { file.is_setgid }
+  thread.sets.ambient != 0 and not file.has_capabilities and may_change_no_id
+}
