@@ -207,5 +207,11 @@ pub fn predict(exec: Exec) -> Outcome {
   })
 }
 
+// For an exec that runs. Falling back to the real user comes last, so it changes none of the sets.
+pub fn effective_user_after(exec: Exec) -> UserId {
+  is_cut = any capability in 0..64 { rule(exec, :permitted, capability) is :withheld }
+  if is_cut { exec.thread.real_user } else { acting_user(exec) }
+}
+
 // predict_all, in reference_lanes.stet, gives the same answers much sooner.
 pub fn plain_predict_all(execs: [Exec]) -> List<Outcome> { execs.map(exec => predict(exec)) }
