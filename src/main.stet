@@ -38,7 +38,7 @@ fn run() -> u8 {
   }
 
   match command {
-    :predict(given) => predict(given.exec())
+    :predict(thread, file) => predict(Exec { thread: thread.thread(), file: file.file() })
     :bench(given) => {
       io.write_stdout(bench.run(given.count, given.seed))
       0

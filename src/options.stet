@@ -2,19 +2,20 @@
 import cli
 import ./bench
 import ./capabilities { is_subset }
-import ./exec { Exec, File, Sets, Thread, UserId, root }
+import ./exec { File, Sets, Thread, UserId, root }
 import ./names { CapabilityList, SecureBits }
 
 // Predicts the capabilities that a Linux thread holds after exec.
 pub type Command =
-  | predict(PredictOptions)  // print the five sets after an exec, and the rule behind each bit
-  | bench(BenchOptions)      // time the packed version against the reference
+  // print the five sets after an exec, and the rule behind each bit
+  | predict(ThreadOptions, FileOptions)
+  | bench(BenchOptions)  // time the packed version against the reference
 
 pub Command is cli.Cli
 
 const no_capabilities = CapabilityList { mask: 0 }
 
-pub data PredictOptions {
+pub data ThreadOptions {
   uid: UserId,  // the thread's real user id
   euid: UserId?,  // its effective user id, if that's different
   permitted: CapabilityList = no_capabilities,  // its permitted set, as in net_raw,kill or 0x2020
@@ -24,17 +25,12 @@ pub data PredictOptions {
   ambient: CapabilityList = no_capabilities,  // its ambient set
   secure_bits: SecureBits = SecureBits { bits: 0 },  // its secure-bits, as in noroot or 0x2f
   no_new_privs: Bool,  // its no_new_privs flag is set
-  file_permitted: CapabilityList?,  // the file's permitted set
-  file_inheritable: CapabilityList?,  // the file's inheritable set
-  file_effective: Bool,  // the file's effective flag is set
-  setuid: UserId?,  // the file is setuid, and this user id owns it
-  setgid: Bool,  // the file is setgid
 }
   where is_subset(effective.mask, permitted.mask), "--effective has to be within --permitted",
     is_subset(ambient.mask, permitted.mask & inheritable.mask),
     "--ambient has to be within both --permitted and --inheritable"
 
-pub PredictOptions is cli.Cli {
+pub ThreadOptions is cli.Cli {
   uid as "--uid ID",
   euid as "--euid ID",
   permitted as "--permitted SET",
@@ -42,14 +38,11 @@ pub PredictOptions is cli.Cli {
   inheritable as "--inheritable SET",
   bounding as "--bounding SET",
   ambient as "--ambient SET",
-  secure_bits as "--secure-bits BITS",
-  file_permitted as "--file-permitted SET",
-  file_inheritable as "--file-inheritable SET",
-  setuid as "--setuid OWNER"
+  secure_bits as "--secure-bits BITS"
 }
 
-pub fn PredictOptions.exec(self) -> Exec {
-  // Options that were accepted always describe a thread and a file that can exist.
+pub fn ThreadOptions.thread(self) -> Thread {
+  // Options that were accepted always describe a thread that can exist.
   claim never panics
 
   sets = Sets {
@@ -60,15 +53,34 @@ pub fn PredictOptions.exec(self) -> Exec {
     ambient: @ambient.mask,
   }
 
-  thread = Thread {
+  Thread {
     sets,
     real_user: @uid,
     effective_user: @euid else @uid,
     secure_bits: @secure_bits.bits,
     no_new_privs: @no_new_privs,
   }
+}
 
-  file = File {
+pub data FileOptions {
+  file_permitted: CapabilityList?,    // the file's permitted set
+  file_inheritable: CapabilityList?,  // the file's inheritable set
+  file_effective: Bool,               // the file's effective flag is set
+  setuid: UserId?,                    // the file is setuid, and this user id owns it
+  setgid: Bool,                       // the file is setgid
+}
+
+pub FileOptions is cli.Cli {
+  file_permitted as "--file-permitted SET",
+  file_inheritable as "--file-inheritable SET",
+  setuid as "--setuid OWNER"
+}
+
+pub fn FileOptions.file(self) -> File {
+  // Options that were accepted always describe a file that can exist.
+  claim never panics
+
+  File {
     has_capabilities: @file_permitted is not none
       or @file_inheritable is not none
       or @file_effective,
@@ -79,8 +91,6 @@ pub fn PredictOptions.exec(self) -> Exec {
     is_setuid: @setuid is not none,
     is_setgid: @setgid,
   }
-
-  Exec { thread, file }
 }
 
 pub data BenchOptions {
