@@ -4,12 +4,15 @@ must be proved
 import cli
 import io
 import ./bench
-import ./exec { Exec }
+import ./exec { Exec, Thread }
+import ./launch_report
 import ./options { Command }
 import ./packed
 import ./report
+import ./script { Line, Malformed }
 
 const exit_refused: u8 = 1
+const exit_bad_input: u8 = 2
 const exit_output_lost: u8 = 3
 
 fn predict(exec: Exec) -> u8 {
@@ -23,6 +26,31 @@ fn predict(exec: Exec) -> u8 {
       exit_refused
     }
   }
+}
+
+fn read_lines() -> List<Line> {
+  var lines = List<Line>(), number = 0
+  io.each_stdin_line(bytes => {
+    number += 1
+    if script.read_line(number, bytes) is some(line) { lines.push(line) }
+  })
+
+  lines
+}
+
+// Every line is read first, since a malformed one anywhere means no output.
+fn launch(start: Thread) -> u8 {
+  lines = read_lines() catch e {
+    return match e {
+      Malformed(bad) => io.report(exit_bad_input, "execcaps: line {bad.line_number}: {bad.problem}")
+      io.Error(reason) => io.report(exit_bad_input, "execcaps: the steps can't be read: {reason}")
+    }
+  }
+
+  transcript = launch_report.describe_launch(start, lines)
+  io.write_stdout(transcript.output)
+  for message in transcript.messages { io.print_error("execcaps: {message}") }
+  if transcript.has_failed { exit_refused } else { 0 }
 }
 
 // The help is written like any other output, so that losing it has the same exit code.
@@ -39,6 +67,7 @@ fn run() -> u8 {
 
   match command {
     :predict(thread, file) => predict(Exec { thread: thread.thread(), file: file.file() })
+    :launch(thread) => launch(thread.thread())
     :bench(given) => {
       io.write_stdout(bench.run(given.count, given.seed))
       0

@@ -445,3 +445,229 @@ test "bench generates its execs from the seed that it's given" with scenarios {
       .starts_with("execs: 200 from seed {seed}, with {refused} refused\n")
   })
 }
+
+fn expect_launch(thread: Str, steps: Str, expected: CommandResult) {
+  with_tool(() => {
+    expect run_command("launch {thread}", input: steps) == expected
+  })
+}
+
+test "a web server keeps one capability through a change of user" with scenarios {
+  steps = """
+    # a web server on port 80
+    drop all,-net_bind_service
+    keep-caps
+    user 33
+    caps --permitted net_bind_service --inheritable net_bind_service
+    raise net_bind_service
+    no-new-privs
+
+    exec
+
+    """
+  stdout = """
+    line 2: drop
+      bounding loses all,-net_bind_service
+    line 3: keep-caps
+    line 4: user
+      effective loses all
+    line 5: caps
+      permitted loses all,-net_bind_service
+      inheritable gains net_bind_service
+    line 6: raise
+      ambient gains net_bind_service
+    line 7: no-new-privs
+    line 9: exec
+      effective gains net_bind_service
+
+    uid 33 euid 33
+    permitted    0x0000000000000400
+    effective    0x0000000000000400
+    inheritable  0x0000000000000400
+    bounding     0x0000000000000400
+    ambient      0x0000000000000400
+
+    """
+  expect_launch("--uid 0 --permitted all --effective all", steps, CommandResult { stdout })
+}
+
+test "an exec clears keep_caps, so a later change of user loses everything" with scenarios {
+  steps = """
+    caps --inheritable net_raw
+    raise net_raw
+    keep-caps
+    exec
+    user 1000
+    exec --file-inheritable net_raw --file-effective
+
+    """
+  stdout = """
+    line 1: caps
+      inheritable gains net_raw
+    line 2: raise
+      ambient gains net_raw
+    line 3: keep-caps
+    line 4: exec
+    line 5: user
+      permitted loses all
+      effective loses all
+      ambient loses net_raw
+    line 6: exec
+      permitted gains net_raw
+      effective gains net_raw
+
+    uid 1000 euid 1000
+    permitted    0x0000000000002000
+    effective    0x0000000000002000
+    inheritable  0x0000000000002000
+    bounding     0x000001ffffffffff
+    ambient      0x0000000000000000
+
+    """
+  expect_launch("--uid 0 --permitted all --effective all", steps, CommandResult { stdout })
+}
+
+test "a failing step ends the launch, and the ending follows" with scenarios {
+  steps = """
+    keep-caps
+    user 1000
+    drop sys_admin
+    exec
+
+    """
+  stdout = """
+    line 1: keep-caps
+    line 2: user
+      effective loses all
+    line 3: drop
+      fails with EPERM
+
+    uid 1000 euid 1000
+    permitted    0x000001ffffffffff
+    effective    0x0000000000000000
+    inheritable  0x0000000000000000
+    bounding     0x000001ffffffffff
+    ambient      0x0000000000000000
+
+    """
+  stderr = "execcaps: line 3: drop fails, since changing the bounding set needs setpcap in the effective set\n"
+  expect_launch("--uid 0 --permitted all --effective all", steps, CommandResult {
+    exit_code: 1,
+    stdout,
+    stderr,
+  })
+}
+
+test "a cut by no_new_privs makes the real user effective" with scenarios {
+  steps = """
+    exec --setuid 0
+    caps --permitted kill --effective none
+    no-new-privs
+    exec
+
+    """
+  stdout = """
+    line 1: exec
+      permitted gains chown,kill,net_raw
+      effective gains chown,kill,net_raw
+    line 2: caps
+      permitted loses chown,net_raw
+      effective loses chown,kill,net_raw
+    line 3: no-new-privs
+    line 4: exec
+      effective gains kill
+
+    uid 1000 euid 1000
+    permitted    0x0000000000000020
+    effective    0x0000000000000020
+    inheritable  0x0000000000000000
+    bounding     0x0000000000002021
+    ambient      0x0000000000000000
+
+    """
+  expect_launch("--uid 1000 --bounding chown,kill,net_raw", steps, CommandResult { stdout })
+}
+
+test "under no_new_privs a setuid file clears ambient, with a warning" with scenarios {
+  steps = """
+    exec
+    exec --setuid 0
+
+    """
+  stdout = """
+    line 1: exec
+      effective gains kill
+    line 2: exec
+      permitted loses kill
+      effective loses kill
+      ambient loses kill
+
+    uid 1000 euid 1000
+    permitted    0x0000000000000000
+    effective    0x0000000000000000
+    inheritable  0x0000000000000020
+    bounding     0x000001ffffffffff
+    ambient      0x0000000000000000
+
+    """
+  stderr = "execcaps: line 2: warning: if the setuid or setgid bit changes no id, Linux keeps the ambient set, "
+    + "and these stay permitted and effective: kill\n"
+  expect_launch(
+    "--uid 1000 --permitted kill --inheritable kill --ambient kill --no-new-privs",
+    steps,
+    CommandResult { stdout, stderr },
+  )
+}
+
+test "a failing caps step changes nothing" with scenarios {
+  steps = """
+    user 1000
+    caps --inheritable kill --effective kill
+    caps --permitted net_raw --effective none --inheritable net_raw
+
+    """
+  stdout = """
+    line 1: user
+    line 2: caps
+      effective gains kill
+      inheritable gains kill
+    line 3: caps
+      fails with EPERM
+
+    uid 1000 euid 1000
+    permitted    0x0000000000002020
+    effective    0x0000000000000020
+    inheritable  0x0000000000000020
+    bounding     0x000001ffffffdfff
+    ambient      0x0000000000000000
+
+    """
+  stderr = "execcaps: line 3: caps fails, since inheritable can't gain what's outside the bounding set: net_raw\n"
+  expect_launch(
+    "--uid 1000 --permitted kill,net_raw --bounding all,-net_raw",
+    steps,
+    CommandResult { exit_code: 1, stdout, stderr },
+  )
+}
+
+test "a malformed line means no output, even after a step that would fail" with scenarios {
+  stderr = "execcaps: line 4: unknown option --ambient\n"
+  expect_launch("--uid 1000", "exec\nuser 0\n\nexec --ambient kill\n", CommandResult {
+    exit_code: 2,
+    stderr,
+  })
+}
+
+test "a launch with no steps prints just the ending" with scenarios {
+  stdout = """
+
+    uid 7 euid 8
+    permitted    0x0000000000000000
+    effective    0x0000000000000000
+    inheritable  0x0000000000000000
+    bounding     0x000001ffffffffff
+    ambient      0x0000000000000000
+
+    """
+  expect_launch("--uid 7 --euid 8", each("", "\r\n# nothing"), CommandResult { stdout })
+}

@@ -34,6 +34,17 @@ pub fn list(mask: Mask) -> List<Text> {
   names
 }
 
+const max_spelled_out = 20
+
+// Joins the names with commas. A set with most of them is written as in all,-sys_admin,cap_41.
+pub fn short_list(mask: Mask) -> Text {
+  if (mask & all_named).count_ones() <= max_spelled_out { return list(mask).join(",") }
+  var text = "all"
+  for name in list(all_named & ~mask) { text.add(",-{name}") }
+  for name in list(mask & ~all_named) { text.add(",{name}") }
+  text
+}
+
 // Reads one item of a list, in lower case.
 fn read_item(item: Str) -> Mask? {
   if item == "none" { return 0 }

@@ -9,7 +9,8 @@ import ./names { CapabilityList, SecureBits }
 pub type Command =
   // print the five sets after an exec, and the rule behind each bit
   | predict(ThreadOptions, FileOptions)
-  | bench(BenchOptions)  // time the packed version against the reference
+  | launch(ThreadOptions)  // follow a thread through the steps on standard input, one a line
+  | bench(BenchOptions)    // time the packed version against the reference
 
 pub Command is cli.Cli
 

@@ -12,13 +12,13 @@ const names_indent = "      "
 // The capabilities that one rule decides, in one set.
 data Group { rule: Rule, mask: Mask }
 
+pub fn describe_masks(sets: Sets) -> Text {
+  SetName.all.map(name => "{name.name.pad_end(12)} 0x{sets.get(name).hex(16)}\n").join("")
+}
+
 // Prints the five sets, and then the rule behind each of their bits.
 pub fn describe_run(exec: Exec, after: Sets) -> Text {
-  var text = ""
-  for name in SetName.all {
-    text.add("{name.name.pad_end(12)} 0x{after.get(name).hex(16)}\n")
-  }
-
+  var text = describe_masks(after)
   text.add(describe_warnings(exec, :runs(after)))
   text.add("\nuser ids: {reference.root_rule(exec).reason}\n")
   for name in SetName.all {
@@ -33,7 +33,7 @@ fn describe_warnings(exec: Exec, outcome: Outcome) -> Text {
 }
 
 // The results that could mislead someone who relies on them.
-fn warnings(exec: Exec, outcome: Outcome) -> List<Text> {
+pub fn warnings(exec: Exec, outcome: Outcome) -> List<Text> {
   var found = List<Text>()
   unbounded = if outcome is :runs(after) { after.permitted & ~after.bounding } else { 0 }
   if unbounded != 0 {
