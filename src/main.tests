@@ -285,12 +285,18 @@ test "a refusal that rests only on bits with no name gets a warning" with scenar
   })
 }
 
-fn arguments_for(exec: Exec) -> Text {
-  Exec { thread, file } = exec
+fn arguments_for(exec: Exec) -> Text { thread_arguments(exec.thread) + file_arguments(exec.file) }
+
+fn thread_arguments(thread: Thread) -> Text {
   var text = "--uid {thread.real_user} --euid {thread.effective_user}"
   text.add(" --secure-bits {thread.secure_bits}")
   for name in SetName.all { text.add(" --{name.name} {thread.sets.get(name).hex(16)}") }
   if thread.no_new_privs { text.add(" --no-new-privs") }
+  text
+}
+
+fn file_arguments(file: File) -> Text {
+  var text = ""
   if file.has_capabilities {
     text.add(" --file-permitted {file.permitted.hex(16)}")
     text.add(" --file-inheritable {file.inheritable.hex(16)}")
@@ -670,4 +676,70 @@ test "a launch with no steps prints just the ending" with scenarios {
 
     """
   expect_launch("--uid 7 --euid 8", each("", "\r\n# nothing"), CommandResult { stdout })
+}
+
+fn check_launch_against_predict(exec: Exec) {
+  predicted = run_command("predict {arguments_for(exec)}")
+  launched = run_command(
+    "launch {thread_arguments(exec.thread)}",
+    input: "\nexec{file_arguments(exec.file)}",
+  )
+  expect launched.exit_code == predicted.exit_code
+  expect launched.stderr.lines()
+      .filter_map(line => line.strip_prefix("execcaps: line 2: warning: ")?.replace("\n", " "))
+    == warnings_in(predicted.stdout.trim_end())
+
+  match reference.predict(exec) {
+    :runs(_) => expect launched.stdout.lines().last_items(5) == predicted.stdout.lines()[..5]
+    :refused(missing) => {
+      expect launched.stdout.starts_with("line 2: exec\n  fails with EPERM\n\n")
+      expect launched.stderr.lines()[0].ends_with(": {listed(missing)}")
+    }
+  }
+}
+
+test "an exec in a launch has predict's sets, warnings and exit code" (exec: Exec) with scenarios {
+  with_tool(() => check_launch_against_predict(exec))
+}
+
+test "so has one whose sets are dense and mixed" with scenarios {
+  with_tool(() => for exec in mixed_execs(40, 9) { check_launch_against_predict(exec) })
+}
+
+test "standard error gives each reason that a step fails, in its own words" with scenarios {
+  with_tool(() => {
+    expect_reasons("--uid 7", "user 8", [
+      "changing to another user needs setuid in the effective set",
+    ])
+    expect_reasons("--uid 7 --secure-bits keep_caps_locked", "keep-caps", [
+      "the keep_caps_locked secure-bit is on",
+    ])
+    expect_reasons("--uid 7 --secure-bits no_cap_ambient_raise", "raise kill,bpf", [
+      "ambient has to be within both permitted and inheritable: kill, bpf",
+      "the no_cap_ambient_raise secure-bit is on",
+    ])
+    expect_reasons("--uid 7", "caps --permitted kill --effective chown --inheritable bpf", [
+      "the permitted set can't grow: kill",
+      "effective has to be within the new permitted set: chown",
+      "without setpcap in the effective set, inheritable can only gain what's permitted: bpf",
+    ])
+    expect_reasons("--uid 7 --bounding none", "exec --file-permitted kill --file-effective", [
+      "the file's effective flag is set, and it can't get all of its permitted set: kill",
+    ])
+  })
+}
+
+fn expect_reasons(thread: Str, step: Str, reasons: [Str]) {
+  ran = run_command("launch {thread}", input: step)
+  expect ran.exit_code == 1
+  expect ran.stderr
+    == reasons.map(reason => "execcaps: line 1: {step.cut(' ').0} fails, since {reason}\n").join("")
+}
+
+test "launch takes only the options of a thread that can exist" with scenarios {
+  with_tool(() => {
+    expect_usage_error("launch", "--uid is needed")
+    expect_usage_error("launch --uid 7 --effective kill", "--effective has to be within")
+    expect_usage_error("launch --uid 7 --setuid 0", "unknown option")
+  })
 }

@@ -27,10 +27,22 @@ expect_text out EPERM
 expect_exit 2 "$PROGRAM" predict --uid 1000 --ambient net_raw
 expect_text err '--ambient has to be within'
 
+# A million steps, of which only the last fails.
+yes 'exec --setuid 0
+user 1000' | head -n 1000000 > steps
+echo 'drop kill' >> steps
+expect_exit 1 "$PROGRAM" launch --uid 1000 < steps
+expect_text out 'line 1000001: drop'
+expect_text err 'line 1000001: drop fails'
+
+# Steps that can't be read are bad input, and not lost output.
+expect_exit 2 "$PROGRAM" launch --uid 0 < .
+expect_text err "the steps can't be read"
+
 if [ -w /dev/full ]; then
   refused='predict --uid 0 --bounding none --file-permitted net_raw --file-effective'
-  for arguments in 'predict --uid 0' "$refused" 'bench --count 1' --help 'predict --help'; do
-    expect_exit 3 sh -c '"$PROGRAM" '"$arguments"' > /dev/full'
+  for arguments in 'predict --uid 0' "$refused" 'launch --uid 0' 'bench --count 1' --help 'predict --help'; do
+    expect_exit 3 sh -c '"$PROGRAM" '"$arguments"' < /dev/null > /dev/full'
     expect_text err 'the output was lost'
   done
 fi
