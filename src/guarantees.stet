@@ -2,7 +2,7 @@
 // give the reference's answers.
 must be proved
 
-import ./capabilities { Capability, Mask, has }
+import ./capabilities { Capability, Mask, has, same_members_are_equal }
 import ./exec { Exec, File, Outcome, Sets, SetName, Thread }
 import ./packed
 import ./packed_batch { Batch }
@@ -205,6 +205,37 @@ pub proof fn nothing_is_gained_without_root_or_file_capabilities(exec: Exec, aft
   claim after.permitted & ~exec.thread.sets.permitted == 0
 }
 
+pub proof fn nothing_is_gained_under_no_new_privs(exec: Exec, after: Sets) {
+  require packed.predict(exec) == :runs(after), exec.thread.no_new_privs
+
+  claim after.permitted & ~exec.thread.sets.permitted == 0
+}
+
+// What root or the file would make permitted, before any cut.
+spec fn granted(exec: Exec) -> Mask {
+  Exec { thread, file } = exec
+  if is_treated_as_root(exec) { return thread.sets.bounding | thread.sets.inheritable }
+  (file.permitted & thread.sets.bounding) | (file.inheritable & thread.sets.inheritable)
+}
+
+pub proof fn only_a_setuid_bit_or_a_cut_changes_the_effective_user(exec: Exec) {
+  claim reference.effective_user_after(exec)
+    == if after_cut(exec, granted(exec)) != granted(exec) {
+      exec.thread.real_user
+    } else if exec.file.is_setuid and not exec.thread.no_new_privs {
+      exec.file.owner
+    } else {
+      exec.thread.effective_user
+    }
+
+  spec cut = granted(exec) & ~after_cut(exec, granted(exec))
+  prove every bit in 0..64 {
+    has(cut, bit) == (reference.rule(exec, :permitted, bit) is :withheld)
+  }
+
+  if every bit in 0..64 { not has(cut, bit) } { same_members_are_equal(cut, 0) }
+}
+
 pub proof fn each_rule_matches_its_bit(exec: Exec, after: Sets, name: SetName) {
   require packed.predict(exec) == :runs(after)
 
@@ -220,8 +251,6 @@ spec fn is_true_of(rule: Rule, exec: Exec, after: Sets, name: SetName, bit: Capa
   is_inheritable = has(thread.sets.inheritable, bit)
   is_bounded = has(thread.sets.bounding, bit)
   is_offered = is_treated_as_root(exec) or has(file.permitted, bit)
-  is_granted = (is_offered and is_bounded)
-    or (is_inheritable and (is_treated_as_root(exec) or has(file.inheritable, bit)))
   is_permitted = has(after.permitted, bit)
   is_ambient = has(after.ambient, bit)
 
@@ -237,7 +266,7 @@ spec fn is_true_of(rule: Rule, exec: Exec, after: Sets, name: SetName, bit: Capa
     :root_inheritable => is_treated_as_root(exec) and is_inheritable
     :file_permitted => has(file.permitted, bit) and is_bounded
     :both_inheritable => has(file.inheritable, bit) and is_inheritable
-    :withheld => thread.no_new_privs and not was_held and is_granted
+    :withheld => thread.no_new_privs and not was_held and has(granted(exec), bit)
     :outside_bounding => is_offered and not is_bounded
     :only_file_inheritable => has(file.inheritable, bit) and not is_inheritable
     :only_thread_inheritable => is_inheritable and not has(file.inheritable, bit)

@@ -146,8 +146,19 @@ pub fn after_step(thread: Thread, step: Step) -> Thread? {
 
 // Returns the thread at the start, and then after each step, up to the first that fails.
 pub fn follow(start: Thread, steps: [Step]) -> List<Thread> {
+  claim 1 <= result.size <= steps.size + 1 and result[0] == start
+  claim every at in 1..result.size { after_step(result[at - 1], steps[at - 1]) == result[at] }
+  claim if result.size <= steps.size {
+    after_step(result[result.size - 1], steps[result.size - 1]) is none
+  }
+
   var threads: List<Thread> = [start]
   for at, step in steps {
+    invariant threads.size == at + 1 and threads[0] == start
+    invariant every done in 1..threads.size {
+      after_step(threads[done - 1], steps[done - 1]) == threads[done]
+    }
+
     threads.push(after_step(threads[at], step) else return threads)
   }
 

@@ -24,8 +24,8 @@ pub inline fn predict(exec: Exec) -> Outcome {
     & ((thread.real_user == root) | (becomes_root & (not file.has_capabilities)))
 
   ambient = before.ambient & ~all_if(file.has_capabilities | file.is_setuid | file.is_setgid)
-  uncut = from_file | ambient | ((before.bounding | before.inheritable) & all_if(gets_all))
-  permitted = uncut & (before.permitted | all_if(not thread.no_new_privs))
+  granted = from_file | ((before.bounding | before.inheritable) & all_if(gets_all))
+  permitted = ambient | (granted & (before.permitted | all_if(not thread.no_new_privs)))
   effective = ambient | (permitted & all_if(file.is_effective | (gets_all & becomes_root)))
   after = Sets { ..before, permitted, effective, ambient }
   proof same_members_are_equal(after.permitted, reference.new_set(exec, :permitted))

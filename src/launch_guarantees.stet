@@ -1,0 +1,101 @@
+// What a user can rely on, for every launch. Capabilities and secure-bits are written as numbers,
+// so that a slip in their constants is caught too.
+must be proved
+
+import ./capabilities { Mask, has }
+import ./exec { Exec, File, Sets, Thread, UserId }
+import ./launch { NewSets, Step, after_step, follow }
+import ./packed
+
+spec fn is_within(inner: Mask, outer: Mask) -> Bool { inner & ~outer == 0 }
+
+// A Thread is also checked as it's built, so this says that no step ever fails that check.
+pub fn every_step_leaves_a_real_thread(before: Thread, step: Step) -> Thread? {
+  claim never panics
+  claim terminates
+  claim if result is some(after) {
+    is_within(after.sets.ambient, after.sets.permitted & after.sets.inheritable)
+      and is_within(after.sets.effective, after.sets.permitted)
+      and is_within(after.sets.bounding, before.sets.bounding)
+  }
+
+  after_step(before, step)
+}
+
+spec fn may_replace(sets: Sets, given: NewSets) -> Bool {
+  permitted = given.permitted else sets.permitted
+  gained = (given.inheritable else sets.inheritable) & ~sets.inheritable
+  is_within(permitted, sets.permitted)
+    and is_within(given.effective else sets.effective, permitted)
+    and is_within(gained, sets.bounding)
+    and (is_within(gained, sets.permitted) or has(sets.effective, 8))
+}
+
+// No claim here holds because steps are refused that shouldn't be.
+pub proof fn a_step_fails_just_when_its_rule_says(thread: Thread, step: Step) {
+  spec sets = thread.sets
+  claim (after_step(thread, step) is none) == match step {
+    :exec(file) => packed.predict(Exec { thread, file }) is :refused(_)
+    :user(id) =>
+      not (has(sets.effective, 7) or id == thread.real_user or id == thread.effective_user)
+    :drop(_) => not has(sets.effective, 8)
+    :caps(given) => not may_replace(sets, given)
+    :raise(raised) =>
+      not is_within(raised, sets.permitted & sets.inheritable) or thread.secure_bits & 0x40 != 0
+    :keep_caps => thread.secure_bits & 0x20 != 0
+    :no_new_privs => false
+  }
+}
+
+pub proof fn an_exec_gives_the_predicted_sets(thread: Thread, file: File, after: Thread) {
+  require after_step(thread, :exec(file)) == after
+
+  claim packed.predict(Exec { thread, file }) == :runs(after.sets)
+}
+
+pub proof fn only_an_exec_adds_to_permitted(before: Thread, step: Step, after: Thread) {
+  require after_step(before, step) == after, step is not :exec(_)
+
+  claim is_within(after.sets.permitted, before.sets.permitted)
+}
+
+pub proof fn the_step_sets_no_new_privs(before: Thread) {
+  claim after_step(before, :no_new_privs) is some(after) and after.no_new_privs
+}
+
+spec fn is_one_of_its_users(id: UserId, thread: Thread) -> Bool {
+  id == thread.real_user or id == thread.effective_user
+}
+
+// What someone who sets no_new_privs fears: that the thread later gains a capability, or becomes
+// another user though it wasn't permitted setuid.
+spec fn is_confined(earlier: Thread, later: Thread) -> Bool {
+  later.no_new_privs
+    and is_within(later.sets.permitted, earlier.sets.permitted)
+    and (has(earlier.sets.permitted, 7)
+      or (is_one_of_its_users(later.real_user, earlier)
+        and is_one_of_its_users(later.effective_user, earlier)))
+}
+
+proof fn a_step_stays_confined(earlier: Thread, before: Thread, step: Step, after: Thread) {
+  require is_confined(earlier, before), after_step(before, step) == after
+
+  claim is_confined(earlier, after)
+}
+
+pub proof fn no_run_of_steps_escapes_no_new_privs(
+  start: Thread,
+  steps: [Step],
+  earlier: Size,
+  later: Size,
+) {
+  require earlier <= later < follow(start, steps).size
+  require follow(start, steps)[earlier].no_new_privs
+  claim is_confined(follow(start, steps)[earlier], follow(start, steps)[later])
+  decreases later
+
+  if later == earlier { return }
+  threads = follow(start, steps)
+  no_run_of_steps_escapes_no_new_privs(start, steps, earlier, later - 1)
+  a_step_stays_confined(threads[earlier], threads[later - 1], steps[later - 1], threads[later])
+}
