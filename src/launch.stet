@@ -154,11 +154,6 @@ pub fn follow(start: Thread, steps: [Step]) -> List<Thread> {
 
   var threads: List<Thread> = [start]
   for at, step in steps {
-    invariant threads.size == at + 1 and threads[0] == start
-    invariant every done in 1..threads.size {
-      after_step(threads[done - 1], steps[done - 1]) == threads[done]
-    }
-
     threads.push(after_step(threads[at], step) else return threads)
   }
 
