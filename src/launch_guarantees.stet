@@ -6,6 +6,7 @@ import ./capabilities { Mask, has }
 import ./exec { Exec, File, Sets, Thread, UserId }
 import ./launch { NewSets, Step, after_step, follow }
 import ./packed
+import ./reference
 
 spec fn is_within(inner: Mask, outer: Mask) -> Bool { inner & ~outer == 0 }
 
@@ -47,10 +48,12 @@ pub proof fn a_step_fails_just_when_its_rule_says(thread: Thread, step: Step) {
   }
 }
 
-pub proof fn an_exec_gives_the_predicted_sets(thread: Thread, file: File, after: Thread) {
+pub proof fn an_exec_gives_what_is_predicted(thread: Thread, file: File, after: Thread) {
   require after_step(thread, :exec(file)) == after
 
   claim packed.predict(Exec { thread, file }) == :runs(after.sets)
+  claim after.real_user == thread.real_user
+  claim after.effective_user == reference.effective_user_after(Exec { thread, file })
 }
 
 pub proof fn only_an_exec_adds_to_permitted(before: Thread, step: Step, after: Thread) {
