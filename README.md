@@ -1,7 +1,8 @@
 # execcaps
 
 Predicts the five capability sets that a Linux thread holds after exec, and gives the rule behind
-each bit. It only calculates: it runs nothing, and reads no file.
+each bit. It can also follow a thread through a whole launch. It only calculates: it runs nothing, and
+opens no file.
 
 Build it with `stet build -o execcaps`.
 
@@ -37,6 +38,7 @@ keeps them out.
 | `--permitted`, `--effective`, `--inheritable`, `--ambient` | Its sets | `none` |
 | `--bounding` | Its bounding set | `all` |
 | `--secure-bits BITS` | A number, or names such as `noroot,noroot_locked` | none |
+| `--no-new-privs` | Its no_new_privs flag is set | |
 | `--file-permitted`, `--file-inheritable` | The file's sets | no capabilities |
 | `--file-effective` | The file's effective flag is set | |
 | `--setuid OWNER` | The file is setuid, and this user id owns it | |
@@ -47,12 +49,77 @@ a mask (`0x3000`, or the 16 digits of /proc/PID/status), `all` or `none`. A `-` 
 it away from those before it, as in `all,-sys_admin`, so a list can't start with one. Any `--file-`
 option means that the file carries capabilities, even with an empty set.
 
+Under `--no-new-privs`, a setuid bit changes no user, and the new permitted set is cut down to the old
+one. What's cut is listed as `- withheld by no_new_privs`.
+
 It exits with 0 if the exec runs, 1 if Linux would refuse it with EPERM, 2 for a wrong option or a
 thread that can't exist, and 3 if the output was lost.
 
-It follows capabilities(7). It doesn't model no_new_privs, nosuid mounts, ptrace, user namespaces or
-security modules. Linux ignores a `#!` script's own bits and capabilities, so describe its interpreter
-as the file. [NOTES.md](NOTES.md) has five cases that the spec leaves in doubt.
+## Following a launch
+
+`launch` takes the thread's options above, and reads steps from standard input, one a line. It skips
+blank lines and those that start with `#`.
+
+    $ ./execcaps launch --uid 0 --permitted all --effective all <<EOF
+    # a web server on port 80
+    drop all,-net_bind_service
+    keep-caps
+    user 33
+    caps --permitted net_bind_service --inheritable net_bind_service
+    raise net_bind_service
+    no-new-privs
+    exec
+    EOF
+    line 2: drop
+      bounding loses all,-net_bind_service
+    line 3: keep-caps
+    line 4: user
+      effective loses all
+    line 5: caps
+      permitted loses all,-net_bind_service
+      inheritable gains net_bind_service
+    line 6: raise
+      ambient gains net_bind_service
+    line 7: no-new-privs
+    line 8: exec
+      effective gains net_bind_service
+
+    uid 33 euid 33
+    permitted    0x0000000000000400
+    effective    0x0000000000000400
+    inheritable  0x0000000000000400
+    bounding     0x0000000000000400
+    ambient      0x0000000000000400
+
+| Step | What it does |
+|-|-|
+| `exec`, with any of the file's options | Acts as `predict` does, updates the effective user, and clears keep_caps |
+| `user ID` | Sets both user ids |
+| `drop SET` | Takes SET out of bounding |
+| `caps`, with any of `--permitted`, `--effective` and `--inheritable` | Replaces those sets together |
+| `raise SET` | Adds SET to ambient |
+| `keep-caps` | Sets the keep_caps secure-bit |
+| `no-new-privs` | Sets no_new_privs for good |
+
+[NOTES.md](NOTES.md) says what each step needs, and what else it changes. A list with over 20 named
+capabilities is printed as `all`, then `-name` for each that's absent, and then any bits with no name.
+
+A step that fails prints `fails with EPERM` and changes nothing. No later step runs, the ending follows,
+and the exit code is 1. Standard error says why, and has each exec's warnings, with their line numbers.
+A malformed line anywhere, or input that can't be read, means exit code 2 and no output. The other exit
+codes are `predict`'s. A million steps took 10 s and 160 MB.
+
+## Limits
+
+- It follows capabilities(7). It doesn't model nosuid mounts, ptrace, user namespaces or security
+  modules.
+- Linux ignores a `#!` script's own bits and capabilities, so describe its interpreter as the file.
+- Linux keeps ambient if a setuid or setgid bit changes no id, as none does under no_new_privs. The tool
+  clears it, with a warning.
+- Linux ignores a file's bits 41 to 63. The tool doesn't, and warns if it refuses an exec only for them.
+- Older kernels, before about 6.17, are thought to clear ambient even for an ordinary file, if the real
+  and effective users differ. The tool keeps it and gives no warning, so there it can predict too much.
+  That hasn't been tried.
 
 ## Timing the two versions
 
@@ -77,60 +144,79 @@ smaller:
     batch.predict_all()
     first = batch.outcome(0)
 
-Neither gives the command's warnings. In particular, Linux keeps ambient if a setuid or setgid bit
-changes no id, so a thread can then hold more than these answers say.
+An outcome has no warnings. To ask whether an exec gets either warning that Linux differs, call
+`difference(exec)` from src/linux.stet. It returns `:may_keep_ambient` if the thread can hold more than
+the outcome says, `:ignores_unnamed_bits` if Linux may run an exec that's refused, and otherwise none.
 
-Both use all cores for a large batch. These figures are for 200 passes over a million execs, on four
-cores. test/policy_checker.stet times the first column.
+A list and a `Batch` both use all cores when they're large. These figures are for 200 passes over a
+million execs without no_new_privs, on four cores. test/policy_checker.stet times the first column.
 
 | | Predicting | Also reading every outcome, on one core | Memory |
 |-|-|-|-|
 | `packed.predict_all` | 0.75 s | 1.7 s | 126 MB |
-| `Batch` | 0.11 s | 0.85 s | 52 MB |
+| `Batch` | 0.12 s | 0.85 s | 60 MB |
 
 ## What's proved
 
 These hold for every file, and every thread that can exist, which is one whose effective set is
 within permitted, and whose ambient set is within permitted and inheritable. The claims are in
-src/guarantees.stet, src/packed.stet, src/packed_batch.stet, src/reference_lanes.stet and
-src/options.stet.
+src/guarantees.stet, src/launch_guarantees.stet, src/launch.stet, src/packed.stet,
+src/packed_batch.stet, src/reference_lanes.stet and src/options.stet.
 
 - The packed and reference versions always give an answer for an exec, and it's the same one.
 - Either version's `predict_all` returns those same answers, in order. So does a `Batch`, for each
   exec that was added before its last `predict_all`, even after more have been added.
 - An exec is refused exactly when the file has the effective flag, and permits a capability that's
   neither in the bounding set nor in both inheritable sets. The refusal has just those capabilities.
-- No secure-bit but noroot changes an answer. With noroot, no user id does, nor the file's owner.
-- Options that were accepted always make an exec, without a panic.
+- No secure-bit but noroot changes an exec's sets. With noroot, no user id does, nor the file's owner.
+- Options that were accepted always make a thread and a file, without a panic.
 
-Below, a thread is *treated as root* if noroot is off, and either its real user is root, or its new
-effective user is root and the file carries no capabilities. After any exec that isn't refused:
+Below, an exec's *acting user* is the file's owner if it's setuid and no_new_privs is off, and otherwise
+the thread's effective user. A thread is *treated as root* if noroot is off, and either its real user is
+root, or the acting user is root and the file carries no capabilities. After any exec that isn't refused:
 
 - Ambient is empty if the file is setuid, is setgid or carries capabilities. Otherwise it's unchanged.
 - Ambient is within both permitted and inheritable.
 - A thread that's treated as root is permitted exactly its bounding and inheritable sets.
 - Any other is permitted exactly its new ambient set, what the file permits within the bounding set,
   and what's in both inheritable sets.
+- Under no_new_privs, either of those is cut down to exactly what was also permitted before.
+- The effective user is the real one if that cut removed anything, and otherwise the acting user.
 - Effective is the new permitted set if the file has the effective flag, or if the thread is treated
-  as root and its new effective user is root. Otherwise it's the new ambient set.
+  as root and the acting user is root. Otherwise it's the new ambient set.
 - The file's permitted set never brings in a capability from outside the bounding set. One can
   still be permitted, as on Linux, but only if it was in the thread's own inheritable set.
 - Inheritable and bounding are unchanged.
-- If the file has no capabilities, nothing new is permitted unless noroot is off and the real or new
-  effective user is root.
+- If the file has no capabilities, nothing new is permitted unless noroot is off and the real or
+  acting user is root.
 - The rule that's found for each bit is a `+` rule exactly when the bit is set. Its condition is true
   of that bit, and so is the condition of the rule that's found for the user ids.
 - If several rules would permit a capability, the one that's found is the first of ambient, the
   bounding set and the inheritable set.
 
-The proofs start from an `Exec` value, and stop at its sets and the names of its rules. They assume
-that memory doesn't run out, and that work on several cores has a plain loop's result.
+In any launch:
+
+- The steps are taken in order, up to the first that fails. A step fails exactly when NOTES.md says.
+- After every step, ambient is within permitted and inheritable, effective is within permitted, and
+  bounding hasn't grown. No step panics.
+- An exec gives just the sets that `predict` gives for that thread. No other step adds to permitted.
+- Once no_new_privs is set, by its step or from the start, it stays set, and no run of steps adds to
+  permitted. Unless setuid was permitted then, the thread never takes on a user id that it didn't have.
+
+The proofs start from an `Exec` value, or a `Thread` and its steps, and stop at the sets, the user ids
+and the names of the rules. They assume that memory doesn't run out, and that work on several cores has
+a plain loop's result.
 
 ## What's only tested
 
 - That these rules are those of capabilities(7). The cases were worked out by hand. Once, outside
   the tests, 4,000 execs by root, with and without noroot, were compared with Linux 7.3. They differed
-  only where the report has a warning. No other user id has been compared with a kernel.
+  only where the report has a warning. So did 3,000 launches by root, with every step but `user`, a
+  third of them with no_new_privs. No other user id has been compared with a kernel.
+- Exactly what `user`, `drop`, `caps`, `raise` and `keep-caps` change, and that an exec clears keep_caps.
+  Generated launches are compared with a model. Reading the steps, and what `launch` prints, are only
+  tested too.
+- That `difference` gives an answer for just the execs that get a warning about Linux.
 - Reading the options, and printing the sets, the words of each rule, the warnings and the exit code.
   Generated execs go through the whole command. They're compared with the reference, and have to get
   a warning where a model of Linux differs from it.
@@ -141,6 +227,6 @@ that memory doesn't run out, and that work on several cores has a plain loop's r
 
 ## What's checked at run time
 
-- `predict` checks that the thread can exist. So does building a `Thread` in a policy checker.
+- `predict` and `launch` check that the thread can exist. So does building a `Thread` in a policy checker.
 - `bench` compares the two versions' answers for every exec, and panics if any differ.
 - `Batch.outcome` panics for an exec that was added after the last `predict_all`.

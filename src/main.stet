@@ -1,4 +1,4 @@
-// execcaps: predicts the capabilities that a Linux thread holds after exec.
+// execcaps: predicts the capabilities that a Linux thread holds after an exec, or a whole launch.
 must be proved
 
 import cli
