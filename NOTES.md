@@ -2,7 +2,13 @@
 
 ## Open questions about the spec
 
-None.
+1. Should a setuid, setgid or capability-carrying file keep ambient when it's on a nosuid mount? The
+   nosuid ticket says that the exec goes as for an ordinary file, which would keep it, as Linux does.
+   But SPEC.md and rule 2 say that such a file always clears it, and the ticket doesn't name that rule.
+   So the tool clears it, and warns that Linux keeps it. Keeping it needs an exception in both places.
+2. Should an ignored effective flag have a reason of its own? It only shows for a real root with another
+   effective user. The ticket has root keep its reasons, so `predict` says that "the file has no
+   effective flag", as it does for an ordinary file. For rule 6, an ignored flag counts as none.
 
 ## Rules that must always hold
 
@@ -19,6 +25,8 @@ None.
 9. After every step, ambient is within permitted and inheritable, effective is within permitted, and
    bounding hasn't grown.
 10. An exec in a launch gives just the sets that `predict` gives for that thread.
+11. A file on a nosuid mount never gives me a capability or a user id that an ordinary file wouldn't.
+12. An exec of a file on a nosuid mount is never refused.
 
 ## Other rules
 
@@ -32,7 +40,8 @@ None.
   a warning whenever ambient is cleared only by a bit that may change no id. Under no_new_privs,
   that's any setuid or setgid bit.
 - An exec fails with EPERM if the file's effective flag is set and the thread can't get all of the
-  file's permitted set, even for root. `predict` says so, and gives no sets.
+  file's permitted set, even for root, unless the file is on a nosuid mount. `predict` says so, and
+  gives no sets.
 - A file's bits 41 to 63 follow the same rules as the rest, though Linux ignores them. A refusal that
   rests only on them has a warning, and still exits with 1.
 - An ordinary file keeps ambient, with no warning, even if the real and effective users differ.
@@ -40,6 +49,11 @@ None.
   the cut set. The cut never refuses an exec, and a setuid bit changes no user.
 - If that cut removes anything, the effective user becomes the real one. That comes last, so the sets,
   and the reasons that `predict` gives for them, go by the effective user from before it.
+- On a nosuid mount, a setuid bit changes no user, the file's sets grant nothing, and its effective flag
+  counts as unset. Root is treated as it is for a file without capabilities, even if only the effective
+  user is root. noroot and no_new_privs apply to what's left.
+- There, the file's bits and capabilities still clear ambient, by rule 2, and permitted and effective
+  follow from that. There's a warning whenever that takes anything away.
 - Of the secure-bits, only noroot changes an exec's sets. Any other of the 32 bits is accepted.
 
 ### A launch
@@ -47,6 +61,7 @@ None.
 A step "needs" a capability in the effective set.
 
 - `exec` acts as `predict` does, updates the effective user, and clears keep_caps, even if it's locked.
+  Its `--nosuid` covers only that exec.
 - `user ID` sets both user ids. It needs setuid, unless ID is already one of them. Then, unless
   no_setuid_fixup is on:
   - If either was root and ID isn't, ambient is emptied. Without keep_caps, so are permitted and
@@ -74,12 +89,15 @@ A step "needs" a capability in the effective set.
   bounding set, and then the inheritable set.
 - A bit is only "withheld by no_new_privs" if the cut took it. One that a setuid bit would have brought
   by changing the user has the reason that it would have without that bit.
+- Unless the thread is treated as root, each capability in either set of a file on a nosuid mount is
+  "in the file, but ignored on a nosuid mount", whatever else would keep it out of permitted.
 - A bare number such as `13` isn't a set, since it could be a mask or a capability's number.
 - An option with a value is an error if it's given twice, in a step too. A flag may be repeated.
 
 ### Batches and the bench
 
-- A seed always gives the same execs, on any number of cores. None of them has no_new_privs.
+- A seed always gives the same execs, on any number of cores. None of them has no_new_privs, or a file
+  on a nosuid mount.
 - Asking a `Batch` for an exec that was added after its last `predict_all` panics.
 - A bench times each version once on each batch, which is one round, and they take turns to go
   first. A run with under 30 full batches repeats them, to get at least 30 rounds.
