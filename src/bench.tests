@@ -2,7 +2,7 @@ import runtime
 import sim
 import tasks
 import ./exec { SetName }
-import ./helpers { with_no_new_privs }
+import ./helpers { on_nosuid, with_no_new_privs }
 import ./reference { RootRule, Rule }
 
 test "a seed gives the same execs each time" {
@@ -10,14 +10,19 @@ test "a seed gives the same execs each time" {
   expect generate(20, 1) != generate(20, 2)
 }
 
-test "no generated exec has no_new_privs, so a seed keeps the execs that it always had" {
-  expect generate(500, 1).all(exec => not exec.thread.no_new_privs)
+test "no generated exec has no_new_privs or nosuid, so a seed keeps the execs that it always had" {
+  expect generate(500, 1).all(exec => not exec.thread.no_new_privs and not exec.file.is_nosuid)
 }
 
 test "the generated execs reach every rule, and both outcomes" {
   execs = generate(500, 1)
   for rule in Rule.all {
-    tried = if rule is :withheld { execs.map(exec => with_no_new_privs(exec)) } else { execs }
+    tried = match rule {
+      :withheld => execs.map(exec => with_no_new_privs(exec))
+      :ignored_on_nosuid => execs.map(exec => on_nosuid(exec))
+      else => execs
+    }
+
     expect tried.any(exec => SetName.all.any(name => reference.rule(exec, name, 0) == rule))
   }
 

@@ -50,6 +50,7 @@ pub data File {
   owner: UserId = root,
   is_setuid: Bool = false,
   is_setgid: Bool = false,
+  is_nosuid: Bool = false,  // It's on a nosuid mount, so the fields above grant nothing.
 } where has_capabilities or (permitted == 0 and inheritable == 0 and not is_effective)
 
 pub data Exec { thread: Thread, file: File }

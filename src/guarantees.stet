@@ -12,8 +12,13 @@ import ./reference { Rule }
 // the noroot bit are written as numbers, so that a slip in their constants is caught too.
 spec fn real_user_is_root(exec: Exec) -> Bool { exec.thread.real_user == 0 }
 
+// On a nosuid mount a file counts as an ordinary one, for everything but ambient.
+spec fn counted_file(exec: Exec) -> File {
+  if exec.file.is_nosuid { File {} } else { exec.file }
+}
+
 spec fn runs_as_root(exec: Exec) -> Bool {
-  changes_user = exec.file.is_setuid and not exec.thread.no_new_privs
+  changes_user = counted_file(exec).is_setuid and not exec.thread.no_new_privs
   (changes_user and exec.file.owner == 0) or (not changes_user and exec.thread.effective_user == 0)
 }
 
@@ -23,7 +28,8 @@ spec fn has_noroot(exec: Exec) -> Bool { exec.thread.secure_bits & 1 == 1 }
 // effective user is root.
 spec fn is_treated_as_root(exec: Exec) -> Bool {
   not has_noroot(exec)
-    and (real_user_is_root(exec) or (runs_as_root(exec) and not exec.file.has_capabilities))
+    and (real_user_is_root(exec)
+      or (runs_as_root(exec) and not counted_file(exec).has_capabilities))
 }
 
 // What's left of a permitted set once no_new_privs, if it's set, has cut it down.
@@ -79,7 +85,7 @@ pub fn batch_keeps_its_answers(edit batch: Batch, exec: Exec, index: Size) -> Ou
 
 pub proof fn refused_only_if_the_file_would_lack_what_it_needs(exec: Exec) {
   claim (packed.predict(exec) is :refused(_))
-    == (exec.file.is_effective and any bit in 0..64 {
+    == (counted_file(exec).is_effective and any bit in 0..64 {
       has(exec.file.permitted, bit)
         and not has(exec.thread.sets.bounding, bit)
         and not (has(exec.file.inheritable, bit) and has(exec.thread.sets.inheritable, bit))
@@ -122,7 +128,7 @@ pub proof fn effective_is_permitted_or_ambient(exec: Exec, after: Sets) {
 pub proof fn only_root_or_the_files_flag_raises_effective(exec: Exec, after: Sets) {
   require packed.predict(exec) == :runs(after)
 
-  claim if exec.file.is_effective or (is_treated_as_root(exec) and runs_as_root(exec)) {
+  claim if counted_file(exec).is_effective or (is_treated_as_root(exec) and runs_as_root(exec)) {
     after.effective == after.permitted
   } else {
     after.effective == after.ambient
@@ -143,8 +149,8 @@ pub proof fn others_get_ambient_and_what_the_file_grants(exec: Exec, after: Sets
   claim after.permitted
     == after.ambient | after_cut(
       exec,
-      (exec.file.permitted & exec.thread.sets.bounding)
-        | (exec.file.inheritable & exec.thread.sets.inheritable),
+      (counted_file(exec).permitted & exec.thread.sets.bounding)
+        | (counted_file(exec).inheritable & exec.thread.sets.inheritable),
     )
 }
 
@@ -190,7 +196,8 @@ pub proof fn the_files_permitted_set_never_gets_past_bounding(
     a.file.inheritable == b.file.inheritable
   require a.file.is_setuid == b.file.is_setuid,
     a.file.is_setgid == b.file.is_setgid,
-    a.file.owner == b.file.owner
+    a.file.owner == b.file.owner,
+    a.file.is_nosuid == b.file.is_nosuid
   require packed.predict(a) == :runs(after_a), packed.predict(b) == :runs(after_b)
 
   claim (after_a.permitted ^ after_b.permitted) & ~a.thread.sets.bounding == 0
@@ -199,7 +206,7 @@ pub proof fn the_files_permitted_set_never_gets_past_bounding(
 // The harm that someone who hardens a service fears most: a capability that comes from nowhere.
 pub proof fn nothing_is_gained_without_root_or_file_capabilities(exec: Exec, after: Sets) {
   require packed.predict(exec) == :runs(after)
-  require not exec.file.has_capabilities
+  require not counted_file(exec).has_capabilities
   require has_noroot(exec) or not (real_user_is_root(exec) or runs_as_root(exec))
 
   claim after.permitted & ~exec.thread.sets.permitted == 0
@@ -213,7 +220,8 @@ pub proof fn nothing_is_gained_under_no_new_privs(exec: Exec, after: Sets) {
 
 // What root or the file would make permitted, before any cut.
 spec fn granted(exec: Exec) -> Mask {
-  Exec { thread, file } = exec
+  thread = exec.thread
+  file = counted_file(exec)
   if is_treated_as_root(exec) { return thread.sets.bounding | thread.sets.inheritable }
   (file.permitted & thread.sets.bounding) | (file.inheritable & thread.sets.inheritable)
 }
@@ -222,7 +230,7 @@ pub proof fn only_a_setuid_bit_or_a_cut_changes_the_effective_user(exec: Exec) {
   claim reference.effective_user_after(exec)
     == if after_cut(exec, granted(exec)) != granted(exec) {
       exec.thread.real_user
-    } else if exec.file.is_setuid and not exec.thread.no_new_privs {
+    } else if counted_file(exec).is_setuid and not exec.thread.no_new_privs {
       exec.file.owner
     } else {
       exec.thread.effective_user
@@ -250,7 +258,9 @@ spec fn is_true_of(rule: Rule, exec: Exec, after: Sets, name: SetName, bit: Capa
   was_held = has(thread.sets.get(name), bit)
   is_inheritable = has(thread.sets.inheritable, bit)
   is_bounded = has(thread.sets.bounding, bit)
-  is_offered = is_treated_as_root(exec) or has(file.permitted, bit)
+  counted = counted_file(exec)
+  is_in_file = has(file.permitted, bit) or has(file.inheritable, bit)
+  is_offered = is_treated_as_root(exec) or has(counted.permitted, bit)
   is_permitted = has(after.permitted, bit)
   is_ambient = has(after.ambient, bit)
 
@@ -264,17 +274,18 @@ spec fn is_true_of(rule: Rule, exec: Exec, after: Sets, name: SetName, bit: Capa
     :from_ambient => is_ambient
     :root_bounding => is_treated_as_root(exec) and is_bounded
     :root_inheritable => is_treated_as_root(exec) and is_inheritable
-    :file_permitted => has(file.permitted, bit) and is_bounded
-    :both_inheritable => has(file.inheritable, bit) and is_inheritable
+    :file_permitted => has(counted.permitted, bit) and is_bounded
+    :both_inheritable => has(counted.inheritable, bit) and is_inheritable
     :withheld => thread.no_new_privs and not was_held and has(granted(exec), bit)
+    :ignored_on_nosuid => file.is_nosuid and is_in_file and not is_treated_as_root(exec)
     :outside_bounding => is_offered and not is_bounded
     :only_file_inheritable => has(file.inheritable, bit) and not is_inheritable
     :only_thread_inheritable => is_inheritable and not has(file.inheritable, bit)
     :dropped => was_held and not is_permitted
-    :not_granted => not (is_offered or has(file.inheritable, bit) or is_inheritable or was_held)
+    :not_granted => not (is_offered or is_in_file or is_inheritable or was_held)
     :root_effective => is_permitted and is_treated_as_root(exec) and runs_as_root(exec)
-    :file_effective => is_permitted and file.is_effective
-    :not_raised => is_permitted and not is_ambient and not file.is_effective
+    :file_effective => is_permitted and counted.is_effective
+    :not_raised => is_permitted and not is_ambient and not counted.is_effective
     :not_permitted => not is_permitted
   }
 }
@@ -309,7 +320,7 @@ pub proof fn the_reason_about_root_is_true(exec: Exec) {
     :not_root => not real_user_is_root(exec) and not runs_as_root(exec)
     :disabled => has_noroot(exec) and (real_user_is_root(exec) or runs_as_root(exec))
     :file_decides =>
-      runs_as_root(exec) and not real_user_is_root(exec) and exec.file.has_capabilities
+      runs_as_root(exec) and not real_user_is_root(exec) and counted_file(exec).has_capabilities
     :effective_root => runs_as_root(exec)
     :real_root => real_user_is_root(exec) and not runs_as_root(exec)
   }

@@ -1,12 +1,18 @@
 import ./bench
-import ./exec { Exec, Thread }
+import ./exec { Exec, File, Thread }
 
 pub fn with_no_new_privs(exec: Exec) -> Exec {
   Exec { ..exec, thread: Thread { ..exec.thread, no_new_privs: true } }
 }
 
-// The bench's execs never have no_new_privs, so these are followed by the same ones with it.
+pub fn on_nosuid(exec: Exec) -> Exec {
+  Exec { ..exec, file: File { ..exec.file, is_nosuid: true } }
+}
+
+// The bench's execs never have no_new_privs or a nosuid mount, so these are followed by the same
+// ones with either, and with both.
 pub fn mixed_execs(count: bench.Count, seed: u64) -> List<Exec> {
-  execs = bench.generate(count, seed)
-  execs + execs.map(exec => with_no_new_privs(exec))
+  generated = bench.generate(count, seed)
+  execs = generated + generated.map(exec => with_no_new_privs(exec))
+  execs + execs.map(exec => on_nosuid(exec))
 }

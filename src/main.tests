@@ -145,6 +145,175 @@ test "the report says what no_new_privs withholds" with scenarios {
   })
 }
 
+fn expect_prediction(thread: Str, file: Str, stdout: Str) {
+  with_tool(() => {
+    expect run_command("predict {thread} {file}") == CommandResult { stdout }
+  })
+}
+
+test "a copy of ping gets nothing on a nosuid mount, and the report says why" with scenarios {
+  stdout = """
+    permitted    0x0000000000000000
+    effective    0x0000000000000000
+    inheritable  0x0000000000000000
+    bounding     0x000001ffffffffff
+    ambient      0x0000000000000000
+
+    user ids: neither the real nor the new effective user is root
+
+    permitted
+      - in the file, but ignored on a nosuid mount
+          net_raw
+      - nothing grants it
+          all others
+
+    effective
+      - not in the new permitted set
+          all
+
+    inheritable
+      - not held before, and exec never adds to this set
+          all
+
+    bounding
+      + held before, and exec leaves this set alone
+          all
+
+    ambient
+      - not held before, and exec never adds to this set
+          all
+
+    """
+  expect_prediction("--uid 1000", "--file-permitted net_raw --file-effective --nosuid", stdout)
+}
+
+test "both of a file's sets are ignored on a nosuid mount, and the exec isn't refused"
+    with scenarios {
+  stdout = """
+    permitted    0x0000000000000000
+    effective    0x0000000000000000
+    inheritable  0x000000c000000001
+    bounding     0x000001ffffdfffff
+    ambient      0x0000000000000000
+
+    user ids: neither the real nor the new effective user is root
+
+    permitted
+      - permitted before, but nothing carries it across exec
+          kill
+      - inheritable in the thread, but not in the file
+          perfmon, bpf
+      - in the file, but ignored on a nosuid mount
+          chown, net_raw, sys_admin
+      - nothing grants it
+          all others
+
+    effective
+      - not in the new permitted set
+          all
+
+    inheritable
+      + held before, and exec leaves this set alone
+          chown, perfmon, bpf
+      - not held before, and exec never adds to this set
+          all others
+
+    bounding
+      - not held before, and exec never adds to this set
+          sys_admin
+      + held before, and exec leaves this set alone
+          all others
+
+    ambient
+      - not held before, and exec never adds to this set
+          all
+
+    """
+  expect_prediction(
+    "--uid 1000 --permitted kill --inheritable chown,perfmon,bpf --bounding all,-sys_admin",
+    "--file-permitted net_raw,sys_admin --file-inheritable chown --file-effective --nosuid",
+    stdout,
+  )
+}
+
+test "an effective root keeps root's sets and reasons on a nosuid mount" with scenarios {
+  stdout = """
+    permitted    0x0000000000002020
+    effective    0x0000000000002020
+    inheritable  0x0000000000000000
+    bounding     0x0000000000002020
+    ambient      0x0000000000000000
+
+    user ids: the effective user is root, so the file counts as having all capabilities
+
+    permitted
+      + root gets the bounding set
+          kill, net_raw
+      - offered, but outside the bounding set
+          all others
+
+    effective
+      + permitted, and the effective user is root
+          kill, net_raw
+      - not in the new permitted set
+          all others
+
+    inheritable
+      - not held before, and exec never adds to this set
+          all
+
+    bounding
+      + held before, and exec leaves this set alone
+          kill, net_raw
+      - not held before, and exec never adds to this set
+          all others
+
+    ambient
+      - not held before, and exec never adds to this set
+          all
+
+    """
+  expect_prediction(
+    "--uid 1000 --euid 0 --bounding kill,net_raw",
+    "--file-permitted net_raw,sys_admin --nosuid",
+    stdout,
+  )
+}
+
+test "a setuid-root file makes nobody root on a nosuid mount" with scenarios {
+  stdout = """
+    permitted    0x0000000000000000
+    effective    0x0000000000000000
+    inheritable  0x0000000000000000
+    bounding     0x000001ffffffffff
+    ambient      0x0000000000000000
+
+    user ids: neither the real nor the new effective user is root
+
+    permitted
+      - nothing grants it
+          all
+
+    effective
+      - not in the new permitted set
+          all
+
+    inheritable
+      - not held before, and exec never adds to this set
+          all
+
+    bounding
+      + held before, and exec leaves this set alone
+          all
+
+    ambient
+      - not held before, and exec never adds to this set
+          all
+
+    """
+  expect_prediction("--uid 1000", "--setuid 0 --setgid --nosuid", stdout)
+}
+
 // Expects the report to list kill first under this line, in this set's section.
 fn expect_reason(arguments: Str, name: Str, line: Str) {
   section = run_command("predict {arguments}").stdout
@@ -154,7 +323,7 @@ fn expect_reason(arguments: Str, name: Str, line: Str) {
   expect section.contains("  {line}\n      kill")
 }
 
-// The proofs know a rule by its name, and not by its words. The report above has the other rules.
+// The proofs know a rule by its name, and not by its words. The reports above have the other rules.
 test "each rule is printed in its own words" with scenarios {
   ambient = "--uid 7 --permitted kill --inheritable kill --ambient kill"
   both = "--uid 7 --inheritable kill --file-inheritable kill"
@@ -305,6 +474,7 @@ fn file_arguments(file: File) -> Text {
   if file.is_effective { text.add(" --file-effective") }
   if file.is_setuid { text.add(" --setuid {file.owner}") }
   if file.is_setgid { text.add(" --setgid") }
+  if file.is_nosuid { text.add(" --nosuid") }
   text
 }
 

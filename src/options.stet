@@ -69,6 +69,7 @@ pub data FileOptions {
   file_effective: Bool,               // the file's effective flag is set
   setuid: UserId?,                    // the file is setuid, and this user id owns it
   setgid: Bool,                       // the file is setgid
+  nosuid: Bool,                       // the file is on a nosuid mount
 }
 
 pub FileOptions is cli.Cli {
@@ -91,6 +92,7 @@ pub fn FileOptions.file(self) -> File {
     owner: @setuid else root,
     is_setuid: @setuid is not none,
     is_setgid: @setgid,
+    is_nosuid: @nosuid,
   }
 }
 

@@ -13,20 +13,23 @@ pub inline fn predict(exec: Exec) -> Outcome {
 
   Exec { thread, file } = exec
   before = thread.sets
-  from_file = (file.permitted & before.bounding) | (file.inheritable & before.inheritable)
-  missing = file.permitted & ~from_file & all_if(file.is_effective)
+  file_counts = not file.is_nosuid
+  is_effective = file.is_effective & file_counts
+  from_file = ((file.permitted & before.bounding) | (file.inheritable & before.inheritable))
+    & all_if(file_counts)
+  missing = file.permitted & ~from_file & all_if(is_effective)
   proof same_members_are_equal(missing, reference.missing_set(exec))
   if missing != 0 { return :refused(missing) }
 
-  changes_user = file.is_setuid & (not thread.no_new_privs)
+  changes_user = file.is_setuid & file_counts & (not thread.no_new_privs)
   becomes_root = (if changes_user { file.owner } else { thread.effective_user }) == root
   gets_all = (thread.secure_bits & noroot == 0)
-    & ((thread.real_user == root) | (becomes_root & (not file.has_capabilities)))
+    & ((thread.real_user == root) | (becomes_root & (not (file.has_capabilities & file_counts))))
 
   ambient = before.ambient & ~all_if(file.has_capabilities | file.is_setuid | file.is_setgid)
   granted = from_file | ((before.bounding | before.inheritable) & all_if(gets_all))
   permitted = ambient | (granted & (before.permitted | all_if(not thread.no_new_privs)))
-  effective = ambient | (permitted & all_if(file.is_effective | (gets_all & becomes_root)))
+  effective = ambient | (permitted & all_if(is_effective | (gets_all & becomes_root)))
   after = Sets { ..before, permitted, effective, ambient }
   proof same_members_are_equal(after.permitted, reference.new_set(exec, :permitted))
   proof same_members_are_equal(after.effective, reference.new_set(exec, :effective))

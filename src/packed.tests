@@ -35,6 +35,7 @@ test "agrees with the reference on every kind of bit, user and file" {
     owner: each(0, 1000),
     is_setuid: each(false, true),
     is_setgid: each(false, true),
+    is_nosuid: each(false, true),
   }
 
   exec = Exec { thread, file }

@@ -19,7 +19,8 @@ type Column = [Mask; block_size]
 // A bit for each of a block's execs.
 type Flags = u64
 
-// What the rules read of 64 execs. The threads' effective sets never matter.
+// What the rules read of 64 execs. The threads' effective sets never matter. A file on a nosuid
+// mount is stored as an ordinary one, except that it may still clear ambient.
 data Block {
   permitted: Column = [0; block_size],
   inheritable: Column = [0; block_size],
@@ -35,7 +36,7 @@ data Block {
   is_effective: Flags = 0,
   owner_is_root: Flags = 0,
   is_setuid: Flags = 0,
-  is_setgid: Flags = 0,
+  clears_ambient: Flags = 0,
 }
 
 inline fn with_flag(flags: Flags, lane: Lane, is_set: Bool) -> Flags {
@@ -55,21 +56,23 @@ inline fn Block.put(edit self, lane: Lane, exec: Exec) {
   }
 
   Exec { thread, file } = exec
+  file_counts = not file.is_nosuid
+  is_privileged = file.has_capabilities | file.is_setuid | file.is_setgid
   @permitted[lane] = thread.sets.permitted
   @inheritable[lane] = thread.sets.inheritable
   @bounding[lane] = thread.sets.bounding
   @ambient[lane] = thread.sets.ambient
-  @file_permitted[lane] = file.permitted
-  @file_inheritable[lane] = file.inheritable
+  @file_permitted[lane] = if file_counts { file.permitted } else { 0 }
+  @file_inheritable[lane] = if file_counts { file.inheritable } else { 0 }
   @real_user_is_root = with_flag(@real_user_is_root, lane, thread.real_user == root)
   @effective_user_is_root = with_flag(@effective_user_is_root, lane, thread.effective_user == root)
   @has_noroot = with_flag(@has_noroot, lane, thread.secure_bits & noroot != 0)
   @no_new_privs = with_flag(@no_new_privs, lane, thread.no_new_privs)
-  @has_capabilities = with_flag(@has_capabilities, lane, file.has_capabilities)
-  @is_effective = with_flag(@is_effective, lane, file.is_effective)
+  @has_capabilities = with_flag(@has_capabilities, lane, file.has_capabilities & file_counts)
+  @is_effective = with_flag(@is_effective, lane, file.is_effective & file_counts)
   @owner_is_root = with_flag(@owner_is_root, lane, file.owner == root)
-  @is_setuid = with_flag(@is_setuid, lane, file.is_setuid)
-  @is_setgid = with_flag(@is_setgid, lane, file.is_setgid)
+  @is_setuid = with_flag(@is_setuid, lane, file.is_setuid & file_counts)
+  @clears_ambient = with_flag(@clears_ambient, lane, is_privileged)
 }
 
 // A block's outcomes. Each needs only one new mask, since ambient is kept or cleared, and effective
@@ -77,7 +80,6 @@ inline fn Block.put(edit self, lane: Lane, exec: Exec) {
 data Answers {
   permitted_or_missing: Column = [0; block_size],
   is_refused: Flags = 0,
-  clears_ambient: Flags = 0,
   raises_permitted: Flags = 0,
 }
 
@@ -93,12 +95,11 @@ inline fn Block.predict(self, edit answers: Answers) {
   changes_user = @is_setuid & ~@no_new_privs
   becomes_root = (changes_user & @owner_is_root) | (~changes_user & @effective_user_is_root)
   gets_all = ~@has_noroot & (@real_user_is_root | (becomes_root & ~@has_capabilities))
-  clears_ambient = @has_capabilities | @is_setuid | @is_setgid
   raises_permitted = @is_effective | (gets_all & becomes_root)
   is_refused = @is_effective & masks.bitmask_x64(lane => @ungranted(lane) != 0)
 
   for lane in 0..block_size {
-    ambient = if has(clears_ambient, lane) { 0 } else { @ambient[lane] }
+    ambient = if has(@clears_ambient, lane) { 0 } else { @ambient[lane] }
     from_root = if has(gets_all, lane) { @bounding[lane] | @inheritable[lane] } else { 0 }
     permitted = @from_file(lane) | ambient | from_root
     answers.permitted_or_missing[lane] = if has(is_refused, lane) {
@@ -118,7 +119,6 @@ inline fn Block.predict(self, edit answers: Answers) {
   }
 
   answers.is_refused = is_refused
-  answers.clears_ambient = clears_ambient
   answers.raises_permitted = raises_permitted
 
   // Each lane follows the rules for one exec, and so agrees with the reference.
@@ -135,7 +135,7 @@ inline fn Block.predict(self, edit answers: Answers) {
 inline fn Answers.outcome(self, block: Block, lane: Lane) -> Outcome {
   if has(@is_refused, lane) { return :refused(@permitted_or_missing[lane]) }
   permitted = @permitted_or_missing[lane]
-  ambient = if has(@clears_ambient, lane) { 0 } else { block.ambient[lane] }
+  ambient = if has(block.clears_ambient, lane) { 0 } else { block.ambient[lane] }
 
   :runs(Sets {
     permitted,

@@ -1,7 +1,7 @@
 import sim
 import tasks
 import ./bench
-import ./helpers { with_no_new_privs }
+import ./helpers { on_nosuid, with_no_new_privs }
 import ./packed
 
 fn batch_of(execs: [Exec]) -> Batch {
@@ -32,6 +32,18 @@ test "no_new_privs cuts just the execs that have it, however many share a block"
   var execs = bench.generate(300, 5)
   for at, edit exec in execs {
     if at % spacing == 0 { exec = with_no_new_privs(exec) }
+  }
+
+  var batch = batch_of(execs)
+  expect outcomes_of(edit batch) == reference.plain_predict_all(execs)
+}
+
+test "a nosuid mount covers just the execs that are on it, however many share a block" {
+  spacing = each(1, 2, 63, 150)
+  var execs = bench.generate(300, 5)
+  for at, edit exec in execs {
+    if at % 3 == 0 { exec = with_no_new_privs(exec) }
+    if at % spacing == 0 { exec = on_nosuid(exec) }
   }
 
   var batch = batch_of(execs)

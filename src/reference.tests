@@ -1,6 +1,6 @@
 // The cases of capabilities(7), worked out by hand on four capabilities.
 import ./exec { File, Thread }
-import ./helpers { with_no_new_privs }
+import ./helpers { on_nosuid, with_no_new_privs }
 
 const user: u32 = 1000
 
@@ -139,6 +139,54 @@ test "under no_new_privs a setuid bit changes no user, but still clears ambient"
   from_root = with_no_new_privs(exec_of(File { is_setuid: true, owner: 33 }, user, root))
   expect predict(from_root) == runs(0b0011, 0b0011, 0)
   expect root_rule(from_root) == :effective_root
+}
+
+test "on a nosuid mount the file's sets grant nothing, and the exec isn't refused" {
+  exec = on_nosuid(exec_of(each(carrying(0b1100, 0b0010, true), carrying(0b0110, 0b1000))))
+  expect predict(exec) == runs(0, 0, 0)
+  expect rules(exec, :permitted)
+    == [:only_thread_inheritable, :ignored_on_nosuid, :ignored_on_nosuid, :ignored_on_nosuid]
+  expect rules(with_no_new_privs(exec), :permitted) == rules(exec, :permitted)
+}
+
+test "on a nosuid mount a setuid bit changes no user" {
+  to_root = on_nosuid(exec_of(File { is_setuid: true }))
+  expect predict(to_root) == runs(0, 0, 0)
+  expect effective_user_after(to_root) == user
+
+  from_root = on_nosuid(exec_of(File { is_setuid: true, owner: 33 }, user, root))
+  expect predict(from_root) == runs(0b1111, 0b1111, 0)
+  expect effective_user_after(from_root) == root
+}
+
+test "on a nosuid mount root is treated as it is for a file without capabilities" {
+  file = carrying(0b11100, 0, true)
+  exec = on_nosuid(exec_of(file, each(user, root), root))
+  expect predict(exec) == runs(0b1111, 0b1111, 0)
+  expect root_rule(exec) == :effective_root
+  expect rule(exec, :permitted, 4) == :outside_bounding
+  expect predict(with_no_new_privs(exec)) == runs(0b0011, 0b0011, 0)
+  expect rule(with_no_new_privs(exec), :permitted, 2) == :withheld
+
+  // Only for a real root could the ignored flag have raised anything.
+  real_root = on_nosuid(exec_of(file, root, user))
+  expect predict(real_root) == runs(0b1111, 0, 0)
+  expect rule(real_root, :effective, 2) == :not_raised
+
+  disabled = on_nosuid(exec_of(file, root, root, noroot))
+  expect predict(disabled) == runs(0, 0, 0)
+  expect rule(disabled, :permitted, 2) == :ignored_on_nosuid
+}
+
+test "on a nosuid mount a privileged file still clears ambient, and an ordinary one keeps it" {
+  (file, why) = each(
+    (File { is_setuid: true, owner: 33 }, Rule.cleared_by_setuid),
+    (File { is_setgid: true }, Rule.cleared_by_setgid),
+    (carrying(), Rule.cleared_by_capabilities),
+  )
+  expect predict(on_nosuid(exec_of(file))) == runs(0, 0, 0)
+  expect rule(on_nosuid(exec_of(file)), :ambient, 0) == why
+  expect predict(on_nosuid(exec_of(File {}))) == runs(0b0001, 0b0001, 0b0001)
 }
 
 test "the highest bit follows the same rules" {
