@@ -5,10 +5,12 @@ import ./names { all_named }
 import ./packed
 
 pub type Difference =
-  | may_keep_ambient  // Ambient is only cleared by a setuid or setgid bit that may change no id.
+  // Ambient is only cleared by a setuid or setgid bit that may change no id, or by a file on a
+  // nosuid mount.
+  | may_keep_ambient
   | ignores_unnamed_bits  // The exec is only refused for capabilities that have no name.
 
-// An exec never has both, since only a file with capabilities can be refused.
+// An exec never has both, since only a file whose capabilities count can be refused.
 pub fn difference(exec: Exec) -> Difference? {
   if may_keep_ambient(exec) { return :may_keep_ambient }
   :refused(missing) = packed.predict(exec) else return none
@@ -18,8 +20,13 @@ pub fn difference(exec: Exec) -> Difference? {
 // Group ids aren't an input, so any setgid bit may be one that changes nothing.
 fn may_keep_ambient(exec: Exec) -> Bool {
   Exec { thread, file } = exec
+  if thread.sets.ambient == 0 { return false }
+  if file.is_nosuid {
+    return file.has_capabilities or file.is_setuid or file.is_setgid
+  }
+
   is_own_file = file.owner == thread.real_user or file.owner == thread.effective_user
   may_keep_user = is_own_file or thread.no_new_privs
   may_change_no_id = if file.is_setuid { may_keep_user } else { file.is_setgid }
-  thread.sets.ambient != 0 and not file.has_capabilities and may_change_no_id
+  not file.has_capabilities and may_change_no_id
 }

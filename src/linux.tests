@@ -1,6 +1,6 @@
 import ./capabilities { only }
 import ./exec { File, Sets, Thread }
-import ./helpers { with_no_new_privs }
+import ./helpers { on_nosuid, with_no_new_privs }
 
 fn exec_of(file: File, ambient: u64 = 1) -> Exec {
   sets = Sets { permitted: 1, inheritable: 1, ambient }
@@ -23,6 +23,18 @@ test "under no_new_privs, Linux keeps ambient whoever owns a setuid file" {
   expect difference(exec) is none
   expect difference(with_no_new_privs(exec)) == :may_keep_ambient
   expect difference(with_no_new_privs(exec_of(File {}))) is none
+}
+
+test "on a nosuid mount, Linux keeps ambient for any privileged file" {
+  file = each(
+    File { is_setuid: true, owner: 9 },
+    File { is_setgid: true },
+    File { has_capabilities: true },
+    File { has_capabilities: true, permitted: only(41), is_effective: true },
+  )
+  expect difference(on_nosuid(exec_of(file))) == :may_keep_ambient
+  expect difference(on_nosuid(exec_of(file, ambient: 0))) is none
+  expect difference(on_nosuid(exec_of(File {}))) is none
 }
 
 test "a policy checker is told when a refusal rests only on bits with no name" {

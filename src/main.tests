@@ -431,6 +431,28 @@ test "ambient that's cleared by a bit that may change no id gets a warning" with
   })
 }
 
+test "ambient that's cleared on a nosuid mount gets a warning" with scenarios {
+  thread = "--uid 7 --permitted kill --inheritable kill"
+  warning = "on a nosuid mount, Linux keeps the ambient set, and these stay permitted and "
+    + "effective: kill"
+  with_tool(() => {
+    for file in [
+      "--setuid 0",
+      "--setuid 7",
+      "--setgid",
+      "--file-permitted kill",
+      "--file-effective",
+    ] {
+      expect printed_sets("{thread} --ambient kill {file} --nosuid") == [0, 0, 0x20, all_named, 0]
+      expect printed_warnings("{thread} --ambient kill {file} --nosuid") == [warning]
+      expect printed_warnings("{thread} {file} --nosuid").is_empty()
+    }
+
+    expect run_command("predict {thread} --ambient kill --nosuid")
+      == run_command("predict {thread} --ambient kill")
+  })
+}
+
 test "an exec that Linux would refuse exits with 1, and names what's missing" with scenarios {
   with_tool(() => {
     ran = run_command(
@@ -525,8 +547,11 @@ fn with_real_thread(exec: Exec) -> Exec {
 }
 
 // Linux ignores the bits of a file's sets that it doesn't know, and a setuid or setgid bit that
-// changes no id, as none does under no_new_privs. Here the file's group is the thread's own.
+// changes no id, as none does under no_new_privs. Here the file's group is the thread's own. On a
+// nosuid mount, it ignores all of the file's bits and capabilities.
 fn outcome_on_linux(exec: Exec) -> Outcome {
+  if exec.file.is_nosuid { return reference.predict(Exec { ..exec, file: File {} }) }
+
   file = File {
     ..exec.file,
     permitted: exec.file.permitted & all_named,

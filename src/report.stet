@@ -45,6 +45,9 @@ pub fn warnings(exec: Exec, outcome: Outcome) -> List<Text> {
 
   if linux.difference(exec) is some(difference) {
     found.push(match difference {
+      :may_keep_ambient if exec.file.is_nosuid =>
+        "on a nosuid mount, Linux keeps the ambient set, and these stay permitted and effective: "
+          + names.list(exec.thread.sets.ambient).join(", ")
       :may_keep_ambient =>
         "if the setuid or setgid bit changes no id, Linux keeps the ambient set, and these stay "
           + "permitted and effective: {names.list(exec.thread.sets.ambient).join(", ")}"
