@@ -46,8 +46,11 @@ fn Model.thread(self) -> Thread {
 }
 
 // Each of these returns false, and changes nothing, if the step fails. An exec is predicted without
-// no_new_privs, which the model then applies by itself.
-fn Model.exec(edit self, file: File) -> Bool {
+// no_new_privs or a nosuid mount, which the model applies by itself.
+fn Model.exec(edit self, given: File) -> Bool {
+  // A setgid bit clears ambient and does nothing else, like any privileged file on a nosuid mount.
+  is_privileged = given.has_capabilities or given.is_setuid or given.is_setgid
+  file = if given.is_nosuid { File { is_setgid: is_privileged } } else { given }
   changes_user = file.is_setuid and not @no_new_privs
   acting = if changes_user { file.owner } else { @euid }
   thread = Thread { ..@thread(), no_new_privs: false }
@@ -196,7 +199,13 @@ fn any_model(edit rng: Rng) -> Model {
 }
 
 fn any_file(edit rng: Rng) -> File {
-  file = File { owner: any_user(edit rng), is_setuid: rng.chance(0.4), is_setgid: rng.chance(0.1) }
+  file = File {
+    owner: any_user(edit rng),
+    is_setuid: rng.chance(0.4),
+    is_setgid: rng.chance(0.1),
+    is_nosuid: rng.chance(0.25),
+  }
+
   if rng.chance(0.6) { return file }
   File {
     ..file,

@@ -820,6 +820,87 @@ test "under no_new_privs a setuid file clears ambient, with a warning" with scen
   )
 }
 
+test "--nosuid covers only the exec that it's given to, and may be repeated" with scenarios {
+  steps = """
+    exec --setuid 0 --nosuid
+    exec --nosuid --file-permitted net_raw --file-effective --nosuid
+    exec --file-permitted net_raw --file-effective
+
+    """
+  stdout = """
+    line 1: exec
+    line 2: exec
+    line 3: exec
+      permitted gains net_raw
+      effective gains net_raw
+
+    uid 1000 euid 1000
+    permitted    0x0000000000002000
+    effective    0x0000000000002000
+    inheritable  0x0000000000000000
+    bounding     0x000001ffffffffff
+    ambient      0x0000000000000000
+
+    """
+  expect_launch("--uid 1000", steps, CommandResult { stdout })
+}
+
+test "an exec that's refused elsewhere runs on a nosuid mount, as the same user" with scenarios {
+  steps = """
+    drop net_raw
+    exec --setuid 33 --file-permitted net_raw --file-effective --nosuid
+    exec --file-permitted net_raw --file-effective
+
+    """
+  stdout = """
+    line 1: drop
+      bounding loses net_raw
+    line 2: exec
+      permitted loses net_raw
+      effective loses net_raw
+    line 3: exec
+      fails with EPERM
+
+    uid 0 euid 0
+    permitted    0x000001ffffffdfff
+    effective    0x000001ffffffdfff
+    inheritable  0x0000000000000000
+    bounding     0x000001ffffffdfff
+    ambient      0x0000000000000000
+
+    """
+  stderr = "execcaps: line 3: exec fails, since the file's effective flag is set, and it can't get "
+    + "all of its permitted set: net_raw\n"
+  expect_launch("--uid 0 --permitted all --effective all", steps, CommandResult {
+    exit_code: 1,
+    stdout,
+    stderr,
+  })
+}
+
+test "a file on a nosuid mount leaves no_new_privs nothing to cut, so the effective user stays"
+    with scenarios {
+  steps = """
+    exec --file-permitted kill,net_raw --nosuid
+
+    """
+  stdout = """
+    line 1: exec
+      permitted loses kill
+
+    uid 1000 euid 33
+    permitted    0x0000000000000000
+    effective    0x0000000000000000
+    inheritable  0x0000000000000000
+    bounding     0x000001ffffffffff
+    ambient      0x0000000000000000
+
+    """
+  expect_launch("--uid 1000 --euid 33 --permitted kill --no-new-privs", steps, CommandResult {
+    stdout,
+  })
+}
+
 test "a failing caps step changes nothing" with scenarios {
   steps = """
     user 1000
@@ -936,5 +1017,6 @@ test "launch takes only the options of a thread that can exist" with scenarios {
     expect_usage_error("launch", "--uid is needed")
     expect_usage_error("launch --uid 7 --effective kill", "--effective has to be within")
     expect_usage_error("launch --uid 7 --setuid 0", "unknown option")
+    expect_usage_error("launch --uid 1000 --nosuid", "unknown option --nosuid")
   })
 }

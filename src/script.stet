@@ -27,7 +27,7 @@ data CapsOptions {
 CapsOptions is cli.Cli
 
 // The options that take no value, and so may be repeated.
-const flags: List<Text> = ["--file-effective", "--setgid"]
+const flags: List<Text> = ["--file-effective", "--setgid", "--nosuid"]
 
 pub data Malformed { line_number: Int, problem: LogLine }
 

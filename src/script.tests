@@ -7,6 +7,7 @@ test "each step is read with its operands" {
       "exec --setgid --setuid=33 --setgid",
       Step.exec(File { is_setuid: true, owner: 33, is_setgid: true }),
     ),
+    ("exec --nosuid --nosuid", Step.exec(File { is_nosuid: true })),
     ("exec --file-permitted none", Step.exec(File { has_capabilities: true })),
     (
       "exec --file-effective --file-permitted kill --file-inheritable chown --file-effective",
