@@ -4,6 +4,7 @@ must be proved
 
 import ./capabilities { Capability, Mask, has, same_members_are_equal }
 import ./exec { Exec, File, Outcome, Sets, SetName, Thread }
+import ./linux
 import ./packed
 import ./packed_batch { Batch }
 import ./reference { Rule }
@@ -244,6 +245,48 @@ pub proof fn only_a_setuid_bit_or_a_cut_changes_the_effective_user(exec: Exec) {
   if every bit in 0..64 { not has(cut, bit) } { same_members_are_equal(cut, 0) }
 }
 
+spec fn with_ordinary_file(exec: Exec) -> Exec { Exec { thread: exec.thread, file: File {} } }
+
+pub proof fn a_nosuid_exec_is_never_refused(exec: Exec) {
+  require exec.file.is_nosuid
+
+  claim packed.predict(exec) is :runs(_)
+}
+
+// What someone who mounts with nosuid fears: that a file there still gives something.
+pub proof fn a_nosuid_file_gives_no_more_than_an_ordinary_one(exec: Exec, name: SetName) {
+  require exec.file.is_nosuid
+
+  claim packed.predict(exec) is :runs(after)
+    and packed.predict(with_ordinary_file(exec)) is :runs(ordinary)
+    and after.get(name) & ~ordinary.get(name) == 0
+}
+
+pub proof fn a_nosuid_file_leaves_the_user_that_an_ordinary_one_would(exec: Exec) {
+  require exec.file.is_nosuid
+
+  claim reference.effective_user_after(exec)
+    == reference.effective_user_after(with_ordinary_file(exec))
+
+  only_a_setuid_bit_or_a_cut_changes_the_effective_user(exec)
+  only_a_setuid_bit_or_a_cut_changes_the_effective_user(with_ordinary_file(exec))
+}
+
+// Linux runs a nosuid file as an ordinary one. Only clearing ambient makes the tool differ.
+pub proof fn a_nosuid_exec_is_ordinary_unless_a_checker_is_warned(exec: Exec) {
+  require exec.file.is_nosuid
+
+  spec is_ordinary = packed.predict(exec) == packed.predict(with_ordinary_file(exec))
+  claim is_ordinary
+    == (exec.thread.sets.ambient == 0
+      or not (exec.file.is_setuid or exec.file.is_setgid or exec.file.has_capabilities))
+  claim if is_ordinary {
+    linux.difference(exec) is none
+  } else {
+    linux.difference(exec) == :may_keep_ambient
+  }
+}
+
 pub proof fn each_rule_matches_its_bit(exec: Exec, after: Sets, name: SetName) {
   require packed.predict(exec) == :runs(after)
 
@@ -311,6 +354,16 @@ pub proof fn the_first_rule_that_permits_is_named(exec: Exec, after: Sets, bit: 
     } else {
       Rule.both_inheritable
     }
+}
+
+pub proof fn each_ignored_capability_is_named(exec: Exec, after: Sets, bit: Capability) {
+  require packed.predict(exec) == :runs(after)
+
+  claim (reference.rule(exec, :permitted, bit) is :ignored_on_nosuid)
+    == (exec.file.is_nosuid
+      and (has(exec.file.permitted, bit) or has(exec.file.inheritable, bit))
+      and not has(after.permitted, bit)
+      and not is_treated_as_root(exec))
 }
 
 // The report's line on the user ids.
