@@ -43,6 +43,7 @@ keeps them out.
 | `--file-effective` | The file's effective flag is set | |
 | `--setuid OWNER` | The file is setuid, and this user id owns it | |
 | `--setgid` | The file is setgid | |
+| `--nosuid` | The file is on a nosuid mount | |
 
 A set is a list with commas. Each item is a name (`net_raw` or `CAP_NET_RAW`), a number (`cap_41`),
 a mask (`0x3000`, or the 16 digits of /proc/PID/status), `all` or `none`. A `-` before an item takes
@@ -51,6 +52,11 @@ option means that the file carries capabilities, even with an empty set.
 
 Under `--no-new-privs`, a setuid bit changes no user, and the new permitted set is cut down to the old
 one. What's cut is listed as `- withheld by no_new_privs`.
+
+With `--nosuid`, the file's bits, its sets and its effective flag grant nothing, and the exec is never
+refused. It goes as it would for an ordinary file, except that a file that's setuid, setgid or carries
+capabilities still clears ambient, with a warning. Unless the thread is treated as root, what's in the
+file's sets is listed as `- in the file, but ignored on a nosuid mount`.
 
 It exits with 0 if the exec runs, 1 if Linux would refuse it with EPERM, 2 for a wrong option or a
 thread that can't exist, and 3 if the output was lost.
@@ -111,11 +117,12 @@ codes are `predict`'s. A million steps took 10 s and 160 MB.
 
 ## Limits
 
-- It follows capabilities(7). It doesn't model nosuid mounts, ptrace, user namespaces or security
-  modules.
+- It follows capabilities(7). It doesn't model ptrace, user namespaces or security modules.
 - Linux ignores a `#!` script's own bits and capabilities, so describe its interpreter as the file.
 - Linux keeps ambient if a setuid or setgid bit changes no id, as none does under no_new_privs. The tool
   clears it, with a warning.
+- Linux also keeps ambient if it ignores a file's bits or capabilities because of the mount. The tool
+  clears it, as the spec says, with a warning. [NOTES.md](NOTES.md) asks whether it should.
 - Linux ignores a file's bits 41 to 63. The tool doesn't, and warns if it refuses an exec only for them.
 - Older kernels, before about 6.17, are thought to clear ambient even for an ordinary file, if the real
   and effective users differ. The tool keeps it and gives no warning, so there it can predict too much.
@@ -130,14 +137,14 @@ the cache, and compares their answers. The batches are shared among the cores, b
 those of one core. Set `STET_CORES=1` to time with the others idle.
 
 On an x86-64 core with AVX-512, the reference did about 50 million execs a second, and the packed
-version about 140 million. The reference (src/reference.stet) decides each capability rule by rule,
+version about 130 million. The reference (src/reference.stet) decides each capability rule by rule,
 with all 64 side by side in a vector. On four cores, a run of a million execs takes 35 ms and 5 MB.
 
 ## In a policy checker
 
-The types are in src/exec.stet. For one exec or a list, call `predict` or `predict_all` from
-src/packed.stet. For a large batch that you keep, a `Batch` from src/packed_batch.stet is faster and
-smaller:
+The types are in src/exec.stet, where a `File` on a nosuid mount has `is_nosuid: true`. For one exec or
+a list, call `predict` or `predict_all` from src/packed.stet. For a large batch that you keep, a `Batch`
+from src/packed_batch.stet is faster and smaller:
 
     var batch = Batch.new()
     for exec in execs { batch.add(exec) }
@@ -153,7 +160,7 @@ million execs without no_new_privs, on four cores. test/policy_checker.stet time
 
 | | Predicting | Also reading every outcome, on one core | Memory |
 |-|-|-|-|
-| `packed.predict_all` | 0.75 s | 1.7 s | 126 MB |
+| `packed.predict_all` | 0.75 s | 1.7 s | 134 MB |
 | `Batch` | 0.12 s | 0.85 s | 60 MB |
 
 ## What's proved
@@ -166,16 +173,22 @@ src/packed_batch.stet, src/reference_lanes.stet and src/options.stet.
 - The packed and reference versions always give an answer for an exec, and it's the same one.
 - Either version's `predict_all` returns those same answers, in order. So does a `Batch`, for each
   exec that was added before its last `predict_all`, even after more have been added.
-- An exec is refused exactly when the file has the effective flag, and permits a capability that's
-  neither in the bounding set nor in both inheritable sets. The refusal has just those capabilities.
+- An exec is refused exactly when the file isn't on a nosuid mount, has the effective flag, and permits
+  a capability that's neither in the bounding set nor in both inheritable sets. The refusal has just
+  those capabilities.
+- A file on a nosuid mount puts nothing in any set that an ordinary file wouldn't, and leaves the same
+  effective user. The sets are just an ordinary file's, unless it clears an ambient set that isn't
+  empty. `difference` gives `:may_keep_ambient` in that case, and otherwise none.
 - No secure-bit but noroot changes an exec's sets. With noroot, no user id does, nor the file's owner.
 - Options that were accepted always make a thread and a file, without a panic.
 
 Below, an exec's *acting user* is the file's owner if it's setuid and no_new_privs is off, and otherwise
 the thread's effective user. A thread is *treated as root* if noroot is off, and either its real user is
-root, or the acting user is root and the file carries no capabilities. After any exec that isn't refused:
+root, or the acting user is root and the file carries no capabilities. A file on a nosuid mount counts as
+an ordinary one, except in the first line. After any exec that isn't refused:
 
-- Ambient is empty if the file is setuid, is setgid or carries capabilities. Otherwise it's unchanged.
+- Ambient is empty if the file is setuid, is setgid or carries capabilities, on any mount. Otherwise
+  it's unchanged.
 - Ambient is within both permitted and inheritable.
 - A thread that's treated as root is permitted exactly its bounding and inheritable sets.
 - Any other is permitted exactly its new ambient set, what the file permits within the bounding set,
@@ -193,6 +206,10 @@ root, or the acting user is root and the file carries no capabilities. After any
   of that bit, and so is the condition of the rule that's found for the user ids.
 - If several rules would permit a capability, the one that's found is the first of ambient, the
   bounding set and the inheritable set.
+
+A capability is found to be ignored exactly when it's in either set of a file on a nosuid mount, it
+isn't permitted afterwards, and the thread isn't treated as root. The rules that clear ambient go by
+the file's real bits and capabilities, on any mount.
 
 In any launch:
 
@@ -212,7 +229,8 @@ a plain loop's result.
 - That these rules are those of capabilities(7). The cases were worked out by hand. Once, outside
   the tests, 4,000 execs by root, with and without noroot, were compared with Linux 7.3. They differed
   only where the report has a warning. So did 3,000 launches by root, with every step but `user`, a
-  third of them with no_new_privs. No other user id has been compared with a kernel.
+  third of them with no_new_privs. No other user id has been compared with a kernel, and nor has a
+  nosuid mount.
 - Exactly what `user`, `drop`, `caps`, `raise` and `keep-caps` change, and that an exec clears keep_caps.
   Generated launches are compared with a model. Reading the steps, and what `launch` prints, are only
   tested too.

@@ -1,5 +1,5 @@
 // The packed version for a batch that a policy checker keeps. Predicting a large batch is limited
-// by memory, so an exec takes 49 bytes here and its outcome 9, where lists take 80 and 48.
+// by memory, so an exec takes 49 bytes here and its outcome 9, where lists take 88 and 48.
 
 part packed_batch_proof
 
