@@ -165,27 +165,32 @@ million execs without no_new_privs, on four cores. test/policy_checker.stet time
 
 ## What's proved
 
-These hold for every file, and every thread that can exist, which is one whose effective set is
-within permitted, and whose ambient set is within permitted and inheritable. The claims are in
-src/guarantees.stet, src/launch_guarantees.stet, src/launch.stet, src/packed.stet,
-src/packed_batch.stet, src/reference_lanes.stet and src/options.stet.
+These hold for every file, and for every thread whose effective set is within permitted, and whose
+ambient set is within permitted and inheritable. They're proved of the tool's rules, which differ from
+Linux's as Limits says. In those rules a thread has a real and an effective user id, but no saved one.
 
-- The packed and reference versions always give an answer for an exec, and it's the same one.
+Three terms are used below:
+
+- An *ordinary file* isn't setuid or setgid, and carries no capabilities.
+- An exec's *acting user* is the file's owner if the file is setuid and no_new_privs is off. Otherwise
+  it's the thread's effective user.
+- A thread is *treated as root* if noroot is off, and either its real user is root, or the acting user
+  is root and the file carries no capabilities.
+
+A file on a nosuid mount counts as an ordinary one, except where a rule mentions the mount.
+
+For any exec:
+
+- The packed and reference versions always give an answer, and it's the same one.
 - Either version's `predict_all` returns those same answers, in order. So does a `Batch`, for each
   exec that was added before its last `predict_all`, even after more have been added.
-- An exec is refused exactly when the file isn't on a nosuid mount, has the effective flag, and permits
+- It's refused exactly when the file isn't on a nosuid mount, has the effective flag, and permits
   a capability that's neither in the bounding set nor in both inheritable sets. The refusal has just
   those capabilities.
-- A file on a nosuid mount puts nothing in any set that an ordinary file wouldn't, and leaves the same
-  effective user. The sets are just an ordinary file's, unless it clears an ambient set that isn't
-  empty. `difference` gives `:may_keep_ambient` in that case, and otherwise none.
-- No secure-bit but noroot changes an exec's sets. With noroot, no user id does, nor the file's owner.
+- No secure-bit but noroot changes its sets. With noroot, no user id does, nor the file's owner.
 - Options that were accepted always make a thread and a file, without a panic.
 
-Below, an exec's *acting user* is the file's owner if it's setuid and no_new_privs is off, and otherwise
-the thread's effective user. A thread is *treated as root* if noroot is off, and either its real user is
-root, or the acting user is root and the file carries no capabilities. A file on a nosuid mount counts as
-an ordinary one, except in the first line. After any exec that isn't refused:
+After an exec that isn't refused:
 
 - Ambient is empty if the file is setuid, is setgid or carries capabilities, on any mount. Otherwise
   it's unchanged.
@@ -202,27 +207,42 @@ an ordinary one, except in the first line. After any exec that isn't refused:
 - Inheritable and bounding are unchanged.
 - If the file has no capabilities, nothing new is permitted unless noroot is off and the real or
   acting user is root.
-- The rule that's found for each bit is a `+` rule exactly when the bit is set. Its condition is true
-  of that bit, and so is the condition of the rule that's found for the user ids.
-- If several rules would permit a capability, the one that's found is the first of ambient, the
-  bounding set and the inheritable set.
 
-A capability is found to be ignored exactly when it's in either set of a file on a nosuid mount, it
-isn't permitted afterwards, and the thread isn't treated as root. The rules that clear ambient go by
-the file's real bits and capabilities, on any mount.
+For a file on a nosuid mount:
+
+- Its exec puts nothing in any set that an ordinary file's wouldn't, and leaves the same effective user.
+- The sets are exactly an ordinary file's, unless the exec clears an ambient set that wasn't empty.
+  `difference` gives `:may_keep_ambient` in that case, and otherwise none.
+- Both of these are about that one exec. Once it has cleared ambient, a launch's later steps can fail,
+  or end with another effective user, where they wouldn't after an ordinary file.
+
+For the rules that `predict` chooses as its reasons:
+
+- A capability gets a `+` rule exactly when it's in the set.
+- Each rule is true of its capability, and so is the rule for the user ids. But "the file has no
+  effective flag" also covers a flag that a nosuid mount ignores, and "the effective user" means the
+  acting user, even if no_new_privs then changes it.
+- If several rules would permit a capability, it gets the first of ambient, the bounding set and the
+  inheritable set.
+- A capability is "ignored on a nosuid mount" exactly when it's in either set of a file on one, it
+  isn't permitted afterwards, and the thread isn't treated as root.
 
 In any launch:
 
-- The steps are taken in order, up to the first that fails. A step fails exactly when NOTES.md says.
+- The steps are taken in order, up to the first that fails. Given the thread as it is by then, a step
+  fails exactly when NOTES.md says.
 - After every step, ambient is within permitted and inheritable, effective is within permitted, and
   bounding hasn't grown. No step panics.
 - An exec gives just the sets that `predict` gives for that thread. No other step adds to permitted.
 - Once no_new_privs is set, by its step or from the start, it stays set, and no run of steps adds to
   permitted. Unless setuid was permitted then, the thread never takes on a user id that it didn't have.
+- The rest of what a step changes or keeps is only tested. That includes that `drop` and `user` take
+  capabilities away, and that noroot and the locks last from one step to the next.
 
 The proofs start from an `Exec` value, or a `Thread` and its steps, and stop at the sets, the user ids
 and the names of the rules. They assume that memory doesn't run out, and that work on several cores has
-a plain loop's result.
+a plain loop's result. The claims are in src/guarantees.stet, src/launch_guarantees.stet,
+src/launch.stet, src/packed.stet, src/packed_batch.stet, src/reference_lanes.stet and src/options.stet.
 
 ## What's only tested
 
@@ -231,7 +251,7 @@ a plain loop's result.
   only where the report has a warning. So did 3,000 launches by root, with every step but `user`, a
   third of them with no_new_privs. No other user id has been compared with a kernel, and nor has a
   nosuid mount.
-- Exactly what `user`, `drop`, `caps`, `raise` and `keep-caps` change, and that an exec clears keep_caps.
+- Exactly what each step but `exec` changes, and that an exec clears keep_caps and no other secure-bit.
   Generated launches are compared with a model. Reading the steps, and what `launch` prints, are only
   tested too.
 - That `difference` gives an answer for just the execs that get a warning about Linux.
@@ -246,5 +266,7 @@ a plain loop's result.
 ## What's checked at run time
 
 - `predict` and `launch` check that the thread can exist. So does building a `Thread` in a policy checker.
+  That only covers its sets: any 32-bit user id is accepted.
+- Building a `File` panics if it has a set or the effective flag without `has_capabilities: true`.
 - `bench` compares the two versions' answers for every exec, and panics if any differ.
 - `Batch.outcome` panics for an exec that was added after the last `predict_all`.
