@@ -62,3 +62,55 @@ The first four are gaps that README.md or NOTES.md names. The others aren't rule
    with `exec --setgid --nosuid` exits with 0. `predict` exits with 3 when it loses the same warning.
 9. **A policy checker in another project has to copy the source files.** Importing src/packed.stet from
    outside is refused, and so is `stet add`. A copy works. README.md doesn't say so.
+
+## 2027-01-07, a second look, at 4c5ea44
+
+No new bug was found. The code hasn't changed since the review above, so its bug and its nine points
+still stand. ROOT, KILL and ` / ` mean the same here.
+
+### What was tried
+
+- 15,000 random launches, about 69,000 steps, on a real Linux 7.3 and through the built program,
+  comparing the five sets after each step. They had every step but `user`, secure-bits 0 to 11, and
+  real files with capabilities (some with bits 41 and 63) and with setuid and setgid bits. 13,315
+  matched throughout, with no warning about Linux. The other 1,685 first differed at an exec that had
+  one. All ran as root, with files of root's own, so no change of user or group and no nosuid mount
+  has yet been compared with a kernel.
+- The bench against a build from before the nosuid ticket. Four seeds at three counts gave the same
+  counts of refusals. The reference is as fast as it was, and the packed version about 8% slower. The
+  versions also agreed without AVX-512 (under valgrind), on one core, and with 64 and 256 threads.
+- Steps from a terminal, a terminal that hangs up, a socket that's reset, and a pipe that doesn't
+  block and splits its lines. Output and warnings to pipes that don't block, and output cut short by a
+  limit on file size. SIGTERM, SIGHUP and SIGINT while reading, writing and timing. No run lost
+  anything and still exited with 0.
+- Near misses of options and steps: underscores, abbreviations, negations, empty values, `--`, extra
+  operands, other tools' ways of writing a set, escape codes, NUL and UTF-16. Each was read rightly or
+  refused, apart from point 4.
+- A million steps that each change many capabilities (9 s and 879 MB, for 820 MB of output), and a
+  line with a million flags.
+- The 16 given cases, and the gate in a scratch clone. All passed.
+
+### For the owner to decide
+
+Points 1 and 2 rest on older kernels as they're remembered. Only the tool's side of them was run.
+
+1. **A kernel with fewer than 41 capabilities gets a false EPERM, with no warning.** Before 5.8 there's
+   no perfmon or bpf, and a full bounding set reads `0000003fffffffff`.
+   `predict --uid 1000 --bounding 0000003fffffffff --file-permitted net_raw,bpf,perfmon --file-effective`
+   is refused for those two. Such a kernel ignores them, and runs the file with net_raw. Limits only
+   gives this for bits 41 to 63.
+2. **Older kernels may differ by more than ambient,** which is all that Limits names. Under
+   no_new_privs, they're thought to make the effective user the real one whenever the two differ.
+   `launch --uid 1000 --euid 0 --permitted all --effective all --no-new-privs` with `exec / exec` ends
+   with `euid 0` and every capability. There it would end with `euid 1000` and none.
+3. **A setgid or setuid bit that changes no id can fail a launch that Linux runs,** on any mount.
+   `launch --uid 0 --secure-bits noroot KILL` with `exec --setgid / raise kill` fails with EPERM and
+   exits with 1. On Linux 7.3, with a file of the thread's own group, both steps succeeded. The exec has
+   its warning, but the exit code is that of a sure failure, and there's no way to say that the group
+   stays the same.
+4. **Lines that end in a bare CR can hide every step.** `launch ROOT` with
+   `# drop root\ruser 1000\rexec\r` is read as one comment, so it prints the starting sets and exits
+   with 0. Without the comment, it's refused as malformed.
+5. **Nothing says that no_new_privs is why a setuid-root file gave nothing,** as NOTES.md intends.
+   `predict --uid 1000 --setuid 0 --no-new-privs` says "nothing grants it" of every capability, and
+   mentions neither the flag nor the bit. That's how `sudo` fails in a hardened service.
