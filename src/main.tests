@@ -1020,3 +1020,19 @@ test "launch takes only the options of a thread that can exist" with scenarios {
     expect_usage_error("launch --uid 1000 --nosuid", "unknown option --nosuid")
   })
 }
+
+const as_root = "--uid 0 --permitted all --effective all"
+
+// Returns what standard error says.
+fn refusal(arguments: Str, input: Str = "") -> Text {
+  ran = run_command(arguments, input)
+  expect (ran.exit_code, ran.stdout) == (2, "")
+  ran.stderr
+}
+
+test "user id 4294967295 is refused, since it means no user" with scenarios {
+  with_tool(() => {
+    expect refusal("launch {as_root}", "user 4294967295\nexec\n").contains("0 to 4294967294")
+    expect refusal("predict --uid 1000 --setuid 4294967295").contains("0 to 4294967294")
+  })
+}
