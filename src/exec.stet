@@ -6,6 +6,10 @@ pub type UserId = u32
 
 pub const root: UserId = 0
 
+// The largest id is -1, which Linux keeps for "no user". The command refuses it, but a policy
+// checker may pass it.
+pub spec fn is_valid_user(id: UserId) -> Bool { id != 0xffff_ffff }
+
 // SECBIT_NOROOT, the only secure-bit that changes what an exec grants.
 pub const noroot: u32 = 1
 
@@ -39,6 +43,10 @@ pub data Thread {
 }
   where is_subset(sets.effective, sets.permitted),
     is_subset(sets.ambient, sets.permitted & sets.inheritable)
+
+pub spec fn Thread.has_valid_users(self) -> Bool {
+  is_valid_user(@real_user) and is_valid_user(@effective_user)
+}
 
 // The capabilities aren't an optional record, since unpacking one takes a branch that slows the
 // packed version by half.

@@ -1,6 +1,6 @@
 // The steps that a launcher takes between its execs, and what each does to a thread.
 import ./capabilities { Capability, Mask, has }
-import ./exec { Exec, File, Sets, Thread, UserId, root }
+import ./exec { Exec, File, Sets, Thread, UserId, is_valid_user, root }
 import ./packed
 import ./reference
 
@@ -24,6 +24,14 @@ pub type Step =
   | raise(Mask)
   | keep_caps
   | no_new_privs
+
+pub spec fn Step.has_valid_users(self) -> Bool {
+  match self {
+    :exec(file) => is_valid_user(file.owner)
+    :user(id) => is_valid_user(id)
+    else => true
+  }
+}
 
 // Why a step fails with EPERM.
 pub table Cause           | reason: Str {

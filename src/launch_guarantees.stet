@@ -62,6 +62,13 @@ pub proof fn only_an_exec_adds_to_permitted(before: Thread, step: Step, after: T
   claim is_within(after.sets.permitted, before.sets.permitted)
 }
 
+// main.stet claims that a launch is only given valid users, so it never has any other.
+pub proof fn no_step_makes_up_an_invalid_user(before: Thread, step: Step, after: Thread) {
+  require after_step(before, step) == after, before.has_valid_users(), step.has_valid_users()
+
+  claim after.has_valid_users()
+}
+
 pub proof fn the_step_sets_no_new_privs(before: Thread) {
   claim after_step(before, :no_new_privs) is some(after) and after.no_new_privs
 }

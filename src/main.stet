@@ -4,7 +4,7 @@ must be proved
 import cli
 import io
 import ./bench
-import ./exec { Exec, Thread }
+import ./exec { Exec, Thread, is_valid_user }
 import ./launch_report
 import ./options { Command }
 import ./packed
@@ -14,6 +14,15 @@ import ./script { Line, Malformed }
 const exit_refused: u8 = 1
 const exit_bad_input: u8 = 2
 const exit_output_lost: u8 = 3
+
+// Nothing is predicted for a user who can't exist.
+claim before predict(exec) {
+  exec.thread.has_valid_users() and is_valid_user(exec.file.owner)
+}
+
+claim before launch_report.describe_launch(start, lines) {
+  start.has_valid_users() and every line in lines { line.step.has_valid_users() }
+}
 
 fn predict(exec: Exec) -> u8 {
   match packed.predict(exec) {

@@ -1036,3 +1036,37 @@ test "user id 4294967295 is refused, since it means no user" with scenarios {
     expect refusal("predict --uid 1000 --setuid 4294967295").contains("0 to 4294967294")
   })
 }
+
+// Each way to give a user id: the arguments, the steps, and what a refusal has to name.
+fn places_for_user(id: Str) -> List<(Text, Text, Text)> {
+  [
+    ("predict --uid {id}", "", "--uid"),
+    ("predict --uid 7 --euid {id}", "", "--euid"),
+    ("predict --uid 7 --setuid={id}", "", "--setuid"),
+    ("launch --uid {id}", "", "--uid"),
+    ("launch --uid 7 --euid={id}", "", "--euid"),
+    ("launch {as_root}", "exec\nuser {id}", "line 2"),
+    ("launch {as_root}", "exec\nexec --setuid {id}", "line 2"),
+  ]
+}
+
+fn check_user(id: i128) {
+  for (arguments, steps, place) in places_for_user("{id}") {
+    if 0 <= id <= 4_294_967_294 {
+      expect run_command(arguments, steps).exit_code == 0
+    } else {
+      message = refusal(arguments, steps)
+      expect message.contains(place) and message.contains("from 0 to 4294967294")
+    }
+  }
+}
+
+test "a user id is accepted just when it's in range, and a refusal gives the range" (id: i128)
+    with scenarios {
+  with_tool(() => check_user(id))
+}
+
+test "so it is at the ends of the range, and far beyond them" with scenarios {
+  id: i128 = each(-1, 0, 4_294_967_294, 4_294_967_295, 4_294_967_296, 99_999_999_999_999_999_999)
+  with_tool(() => check_user(id))
+}
