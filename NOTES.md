@@ -27,6 +27,7 @@
 10. An exec in a launch gives just the sets that `predict` gives for that thread.
 11. A file on a nosuid mount never gives me a capability or a user id that an ordinary file wouldn't.
 12. An exec of a file on a nosuid mount is never refused.
+13. The command never predicts for user id 4294967295.
 
 ## Other rules
 

@@ -45,6 +45,8 @@ keeps them out.
 | `--setgid` | The file is setgid | |
 | `--nosuid` | The file is on a nosuid mount | |
 
+A user id is from 0 to 4294967294, in a step too. 4294967295 is -1, which Linux keeps for "no user".
+
 A set is a list with commas. Each item is a name (`net_raw` or `CAP_NET_RAW`), a number (`cap_41`),
 a mask (`0x3000`, or the 16 digits of /proc/PID/status), `all` or `none`. A `-` before an item takes
 it away from those before it, as in `all,-sys_admin`, so a list can't start with one. Any `--file-`
@@ -239,10 +241,16 @@ In any launch:
 - The rest of what a step changes or keeps is only tested. That includes that `drop` and `user` take
   capabilities away, and that noroot and the locks last from one step to the next.
 
-The proofs start from an `Exec` value, or a `Thread` and its steps, and stop at the sets, the user ids
-and the names of the rules. They assume that memory doesn't run out, and that work on several cores has
-a plain loop's result. The claims are in src/guarantees.stet, src/launch_guarantees.stet,
-src/launch.stet, src/packed.stet, src/packed_batch.stet, src/reference_lanes.stet and src/options.stet.
+For the command:
+
+- `predict` and `launch` never work on a thread, a file or a step that has user id 4294967295, and no
+  step makes that id up. That every lower id is accepted is only tested.
+
+The other proofs start from an `Exec` value, or a `Thread` and its steps, and stop at the sets, the user
+ids and the names of the rules. They assume that memory doesn't run out, and that work on several cores
+has a plain loop's result. The claims are in src/guarantees.stet, src/launch_guarantees.stet,
+src/main.stet, src/launch.stet, src/packed.stet, src/packed_batch.stet, src/reference_lanes.stet and
+src/options.stet.
 
 ## What's only tested
 
@@ -266,7 +274,7 @@ src/launch.stet, src/packed.stet, src/packed_batch.stet, src/reference_lanes.ste
 ## What's checked at run time
 
 - `predict` and `launch` check that the thread can exist. So does building a `Thread` in a policy checker.
-  That only covers its sets: any 32-bit user id is accepted.
+  That only covers its sets: a policy checker may pass any 32-bit user id.
 - Building a `File` panics if it has a set or the effective flag without `has_capabilities: true`.
 - `bench` compares the two versions' answers for every exec, and panics if any differ.
 - `Batch.outcome` panics for an exec that was added after the last `predict_all`.

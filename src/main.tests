@@ -502,7 +502,21 @@ fn file_arguments(file: File) -> Text {
 
 fn listed(mask: Mask) -> Text { names.list(mask).join(", ") }
 
+// A generated exec may have user id 4294967295, which only a policy checker can ask about. Then
+// this expects both commands to refuse it.
+fn is_refused_for_no_user(exec: Exec) -> Bool {
+  Exec { thread, file } = exec
+  owner = if file.is_setuid { file.owner } else { 0 }
+  if not [thread.real_user, thread.effective_user, owner].has(4_294_967_295) { return false }
+
+  expect refusal("predict {arguments_for(exec)}").contains("0 to 4294967294")
+  expect refusal("launch {thread_arguments(thread)}", "exec{file_arguments(file)}")
+    .contains("0 to 4294967294")
+  true
+}
+
 fn check_command(exec: Exec) {
+  if is_refused_for_no_user(exec) { return }
   ran = run_command("predict {arguments_for(exec)}")
   match reference.predict(exec) {
     :refused(missing) => {
@@ -566,6 +580,7 @@ fn outcome_on_linux(exec: Exec) -> Outcome {
 }
 
 fn check_against_linux(exec: Exec) {
+  if is_refused_for_no_user(exec) { return }
   warnings = warnings_in(run_command("predict {arguments_for(exec)}").stdout)
   is_warned = warnings.any(text => text.contains("Linux"))
   expect is_warned == (linux.difference(exec) is not none)
@@ -955,6 +970,7 @@ test "a launch with no steps prints just the ending" with scenarios {
 }
 
 fn check_launch_against_predict(exec: Exec) {
+  if is_refused_for_no_user(exec) { return }
   predicted = run_command("predict {arguments_for(exec)}")
   launched = run_command(
     "launch {thread_arguments(exec.thread)}",

@@ -1,5 +1,6 @@
-// Capabilities and secure-bits as people write them.
+// Capabilities, secure-bits and users as people write them.
 import ./capabilities { Capability, Mask, has, only }
+import ./exec { UserId }
 
 // Both lists are in the order of their bits, as in <linux/capability.h> and <linux/securebits.h>.
 const capability_names: List<Text> = """
@@ -129,5 +130,24 @@ pub SecureBits is FromText {
     }
 
     SecureBits { bits }
+  }
+}
+
+const max_user: UserId = 4_294_967_294
+
+// A user on the command line. It isn't just a ranged number, since std/cli wouldn't give the range
+// for an id that's too large for an Int.
+pub data User { id: UserId } where id <= max_user
+
+pub User is Shown {
+  fn text(self) -> Text { "{@id}" }
+}
+
+pub User is FromText {
+  misfit = "has to be an integer from 0 to {max_user}"
+
+  fn read(text: Str) -> User? {
+    id = try UserId.of(try text.to_int())
+    if id <= max_user { User { id } } else { none }
   }
 }

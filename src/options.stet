@@ -2,8 +2,8 @@
 import cli
 import ./bench
 import ./capabilities { is_subset }
-import ./exec { File, Sets, Thread, UserId, root }
-import ./names { CapabilityList, SecureBits }
+import ./exec { File, Sets, Thread, root }
+import ./names { CapabilityList, SecureBits, User }
 
 // Predicts the capabilities that a Linux thread holds after exec.
 pub type Command =
@@ -17,8 +17,8 @@ pub Command is cli.Cli
 const no_capabilities = CapabilityList { mask: 0 }
 
 pub data ThreadOptions {
-  uid: UserId,  // the thread's real user id
-  euid: UserId?,  // its effective user id, if that's different
+  uid: User,  // the thread's real user id
+  euid: User?,  // its effective user id, if that's different
   permitted: CapabilityList = no_capabilities,  // its permitted set, as in net_raw,kill or 0x2020
   effective: CapabilityList = no_capabilities,  // its effective set
   inheritable: CapabilityList = no_capabilities,  // its inheritable set
@@ -56,8 +56,8 @@ pub fn ThreadOptions.thread(self) -> Thread {
 
   Thread {
     sets,
-    real_user: @uid,
-    effective_user: @euid else @uid,
+    real_user: @uid.id,
+    effective_user: @euid?.id else @uid.id,
     secure_bits: @secure_bits.bits,
     no_new_privs: @no_new_privs,
   }
@@ -67,7 +67,7 @@ pub data FileOptions {
   file_permitted: CapabilityList?,    // the file's permitted set
   file_inheritable: CapabilityList?,  // the file's inheritable set
   file_effective: Bool,               // the file's effective flag is set
-  setuid: UserId?,                    // the file is setuid, and this user id owns it
+  setuid: User?,                      // the file is setuid, and this user id owns it
   setgid: Bool,                       // the file is setgid
   nosuid: Bool,                       // the file is on a nosuid mount
 }
@@ -89,7 +89,7 @@ pub fn FileOptions.file(self) -> File {
     permitted: @file_permitted?.mask else 0,
     inheritable: @file_inheritable?.mask else 0,
     is_effective: @file_effective,
-    owner: @setuid else root,
+    owner: @setuid?.id else root,
     is_setuid: @setuid is not none,
     is_setgid: @setgid,
     is_nosuid: @nosuid,

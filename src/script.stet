@@ -1,15 +1,14 @@
 // A launch's steps as people write them, one on each line.
 import cli
 import system
-import ./exec { UserId }
 import ./launch { NewSets, Step }
-import ./names { CapabilityList }
+import ./names { CapabilityList, User }
 import ./options { FileOptions }
 
 // A step is read like a command line, so that its options are written just as predict's are.
 type WrittenStep =
   | exec(FileOptions)
-  | user(id: UserId)
+  | user(id: User)
   | drop(set: CapabilityList)
   | caps(CapsOptions)
   | raise(set: CapabilityList)
@@ -68,7 +67,7 @@ fn repeated_option(words: [Str]) -> Text? {
 fn WrittenStep.step(self) -> Step {
   match self {
     :exec(given) => :exec(given.file())
-    :user(id) => :user(id)
+    :user(user) => :user(user.id)
     :drop(set) => :drop(set.mask)
     :caps(given) => :caps(NewSets {
       permitted: given.permitted?.mask,

@@ -18,7 +18,7 @@ test "each step is read with its operands" {
         is_effective: true,
       }),
     ),
-    ("user 4294967295", Step.user(4294967295)),
+    ("user 4294967294", Step.user(4294967294)),
     ("drop 0x7,-CAP_CHOWN", Step.drop(6)),
     ("caps", Step.caps(NewSets {})),
     ("caps --effective none", Step.caps(NewSets { effective: 0 })),
@@ -64,6 +64,7 @@ test "a malformed line is refused, with its number and the problem" {
     ("user", "too few"),
     ("user 1 2", "too many"),
     ("user -1", "from 0"),
+    ("user 4294967295", "from 0 to 4294967294"),
     ("user 4294967296", "from 0"),
     ("drop", "too few"),
     ("drop kil", "capability names"),
