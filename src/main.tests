@@ -1086,3 +1086,26 @@ test "so it is at the ends of the range, and far beyond them" with scenarios {
   id: i128 = each(-1, 0, 4_294_967_294, 4_294_967_295, 4_294_967_296, 99_999_999_999_999_999_999)
   with_tool(() => check_user(id))
 }
+
+test "secure-bits in capsh's octal are refused, and the message says to write hex" with scenarios {
+  with_tool(() => {
+    message = refusal("launch {as_root} --secure-bits 057", "user 1000\n")
+    expect message.contains("--secure-bits") and message.contains("hex")
+  })
+}
+
+test "secure-bits in decimal or hex keep everything through a change of user" with scenarios {
+  stdout = """
+    line 1: user
+
+    uid 4294967294 euid 4294967294
+    permitted    0x000001ffffffffff
+    effective    0x000001ffffffffff
+    inheritable  0x0000000000000000
+    bounding     0x000001ffffffffff
+    ambient      0x0000000000000000
+
+    """
+  bits = each("47", "0x02f")
+  expect_launch("{as_root} --secure-bits {bits}", "user 4294967294\n", CommandResult { stdout })
+}
