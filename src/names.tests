@@ -117,6 +117,15 @@ test "secure-bits are read by name or by number" {
   expect bits_of(each("", "root", "noroot,", "-1", "0x", "0x100000000", "4294967296")) is none
 }
 
+// C and capsh take a leading 0 for octal, and a person may only mean it as padding.
+test "secure-bits are never taken for other bits, however the number is written" (bits: u32) {
+  zeros = "0".repeat(each(1, 2, 30))
+  expect bits_of("{bits}") == bits
+  expect bits_of("0x{bits.hex(1)}") == bits and bits_of("0x{zeros}{bits.hex(1)}") == bits
+  expect bits_of("{zeros}{Int(bits).to_radix(8, 1)}") is none
+  expect bits_of("{zeros}{bits}") is none
+}
+
 test "a short list starts with all only if over 20 of its capabilities have names" {
   expect short_list(0x2021 | only(41)) == "chown,kill,net_raw,cap_41"
   expect short_list(all_named) == "all"
