@@ -93,6 +93,7 @@ A step "needs" a capability in the effective set.
 - Unless the thread is treated as root, each capability in either set of a file on a nosuid mount is
   "in the file, but ignored on a nosuid mount", whatever else would keep it out of permitted.
 - A bare number such as `13` isn't a set, since it could be a mask or a capability's number.
+- A user id, the number in `cap_013` and the bench's numbers are decimal, even with a leading 0.
 - An option with a value is an error if it's given twice, in a step too. A flag may be repeated.
 
 ### Batches and the bench

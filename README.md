@@ -120,6 +120,8 @@ codes are `predict`'s. A million steps took 10 s and 160 MB.
 ## Limits
 
 - It follows capabilities(7). It doesn't model ptrace, user namespaces or security modules.
+- `--secure-bits` doesn't read octal, which capsh prints first. It refuses a number of two or more digits
+  that starts with 0, so write `057` in hex, as `0x2f`.
 - Linux ignores a `#!` script's own bits and capabilities, so describe its interpreter as the file.
 - Linux keeps ambient if a setuid or setgid bit changes no id, as none does under no_new_privs. The tool
   clears it, with a warning.

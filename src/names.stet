@@ -103,6 +103,11 @@ pub CapabilityList is FromText {
   }
 }
 
+// capsh prints the secure-bits 0x2f as 057.
+fn may_be_octal(text: Str) -> Bool {
+  text.size >= 2 and text.starts_with("0") and text.bytes.all(byte => byte.is_digit())
+}
+
 // The secure-bits on the command line, as a number or a list of names.
 pub data SecureBits { bits: u32 }
 
@@ -111,9 +116,12 @@ pub SecureBits is Shown {
 }
 
 pub SecureBits is FromText {
-  misfit = "must be a 32-bit number, or names with commas, such as noroot,noroot_locked"
+  misfit = "must be a 32-bit number, or names with commas, such as noroot,noroot_locked. "
+    + "A number that starts with 0 may be octal, so write it in hex, as in 0x2f for 057"
 
   fn read(text: Str) -> SecureBits? {
+    if may_be_octal(text) { return none }
+
     lower = text.lower_ascii()
     if lower == "none" { return SecureBits { bits: 0 } }
     number = if lower.strip_prefix("0x") is some(digits) {
