@@ -45,6 +45,19 @@ if [ -w /dev/full ]; then
     expect_exit 3 sh -c '"$PROGRAM" '"$arguments"' < /dev/null > /dev/full'
     expect_text err 'the output was lost'
   done
+
+  # A launch that loses a warning, or why a step failed, still writes its standard output.
+  thread='--uid 1000 --permitted kill --inheritable kill --ambient kill'
+  for step in 'exec --setgid --nosuid' 'user 0'; do
+    echo "$step" > steps
+    expect_exit 3 sh -c '"$PROGRAM" launch '"$thread"' < steps 2> /dev/full'
+    expect_text out 'uid 1000 euid 1000'
+  done
+
+  # With nothing to say, or with bad input, its exit code is the usual one.
+  expect_exit 0 sh -c 'echo exec | "$PROGRAM" launch --uid 1000 2> /dev/full'
+  expect_exit 2 sh -c 'echo run | "$PROGRAM" launch --uid 1000 2> /dev/full'
+  expect_exit 2 sh -c '"$PROGRAM" launch < /dev/null 2> /dev/full'
 fi
 
 expect_exit 0 "$PROGRAM" --help
