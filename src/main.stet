@@ -49,6 +49,15 @@ fn read_lines() -> List<Line> {
 
 // Every line is read first, since a malformed one anywhere means no output.
 fn launch(start: Thread) -> u8 {
+  // A launch that exits with 0 or 1 has written every message that it had.
+  claim if succeeds and result <= 1 {
+    any launch_report.describe_launch(_, _) returned transcript {
+      every message in transcript.messages {
+        Stderr.write("execcaps: {message}\n".bytes) returned :done
+      }
+    }
+  }
+
   lines = read_lines() catch e {
     return match e {
       Malformed(bad) => io.report(exit_bad_input, "execcaps: line {bad.line_number}: {bad.problem}")

@@ -1,4 +1,5 @@
 // These tests run the real main on a simulated machine.
+import system { FakeStdin, FakeStdout }
 import server/scenarios { CommandResult, run_command }
 import ./capabilities { Mask }
 import ./exec { File, Outcome, SetName, Sets, Thread }
@@ -1108,4 +1109,41 @@ test "secure-bits in decimal or hex keep everything through a change of user" wi
     """
   bits = each("47", "0x02f")
   expect_launch("{as_root} --secure-bits {bits}", "user 4294967294\n", CommandResult { stdout })
+}
+
+// Standard error, on a disk that's full for just one write.
+shared type FullOnce { failing_write: Int, writes: Int = 0, bytes: List<u8> = [] }
+
+FullOnce is Stderr {
+  fn write(edit self, bytes: [u8]) -> Stderr.write {
+    @writes += 1
+    if @writes == @failing_write { return :failed(:full) }
+    @bytes.extend(bytes)
+    :done
+  }
+}
+
+test "a launch exits with 3 if any one message is lost, and still writes its output" {
+  // Each exec has a warning, and the raise fails for two reasons.
+  (steps, messages, usual_code) =
+    each(("", 0, 0), ("exec\nexec\n", 2, 0), ("exec\nraise bpf\n", 3, 1))
+  failing_write = each(1..=4)
+  start = Thread {
+    sets: Sets { inheritable: 0x20 },
+    real_user: 0,
+    effective_user: 0,
+    secure_bits: 0x40,
+  }
+
+  with Stdin = FakeStdin.new(steps),
+      Stdout = FakeStdout.new(),
+      Stderr = FullOnce { failing_write } {
+    exit_code = launch(start)
+    expect Stdout.out.ends_with("ambient      0x0000000000000000\n")
+    if failing_write <= messages {
+      expect exit_code == 3
+    } else {
+      expect (Int(exit_code), Stderr.bytes.count(byte => byte == '\n')) == (usual_code, messages)
+    }
+  }
 }
