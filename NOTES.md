@@ -28,6 +28,7 @@
 11. A file on a nosuid mount never gives me a capability or a user id that an ordinary file wouldn't.
 12. An exec of a file on a nosuid mount is never refused.
 13. The command never predicts for user id 4294967295.
+14. A launch that exits with 0 or 1 has written every warning that it had.
 
 ## Other rules
 

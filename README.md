@@ -114,8 +114,9 @@ capabilities is printed as `all`, then `-name` for each that's absent, and then 
 
 A step that fails prints `fails with EPERM` and changes nothing. No later step runs, the ending follows,
 and the exit code is 1. Standard error says why, and has each exec's warnings, with their line numbers.
-A malformed line anywhere, or input that can't be read, means exit code 2 and no output. The other exit
-codes are `predict`'s. A million steps took 10 s and 160 MB.
+If one of those can't be written, the exit code is 3, and standard output is still written. A malformed
+line anywhere, or input that can't be read, means exit code 2 and no output. The other exit codes are
+`predict`'s. A million steps took 10 s and 160 MB.
 
 ## Limits
 
@@ -247,6 +248,8 @@ For the command:
 
 - `predict` and `launch` never work on a thread, a file or a step that has user id 4294967295, and no
   step makes that id up. That every lower id is accepted is only tested.
+- A launch that exits with 0 or 1 has written each of its messages to standard error. That those are
+  all of its warnings and reasons for failing is only tested, and so is exit code 3.
 
 The other proofs start from an `Exec` value, or a `Thread` and its steps, and stop at the sets, the user
 ids and the names of the rules. They assume that memory doesn't run out, and that work on several cores

@@ -67,7 +67,14 @@ fn launch(start: Thread) -> u8 {
 
   transcript = launch_report.describe_launch(start, lines)
   io.write_stdout(transcript.output)
-  for message in transcript.messages { io.print_error("execcaps: {message}") }
+  for at, message in transcript.messages {
+    invariant every earlier in transcript.messages[..at] {
+      Stderr.write("execcaps: {earlier}\n".bytes) returned :done
+    }
+
+    if Stderr.write("execcaps: {message}\n") is :failed(_) { return exit_output_lost }
+  }
+
   if transcript.has_failed { exit_refused } else { 0 }
 }
 
