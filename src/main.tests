@@ -315,6 +315,50 @@ test "a setuid-root file makes nobody root on a nosuid mount" with scenarios {
   expect_prediction("--uid 1000", "--setuid 0 --setgid --nosuid", stdout)
 }
 
+test "the report tells an effective flag that's ignored from one that isn't there" with scenarios {
+  (file, why) = each(
+    ("--file-effective --nosuid", "a nosuid mount ignores the file's effective flag"),
+    ("--file-permitted kill --nosuid", "the file has no effective flag"),
+  )
+  stdout = """
+    permitted    0x0000000000002020
+    effective    0x0000000000000000
+    inheritable  0x0000000000000000
+    bounding     0x0000000000002020
+    ambient      0x0000000000000000
+
+    user ids: the real user is root, so the file's sets count as full
+
+    permitted
+      + root gets the bounding set
+          kill, net_raw
+      - offered, but outside the bounding set
+          all others
+
+    effective
+      - permitted, but not ambient, and {why}
+          kill, net_raw
+      - not in the new permitted set
+          all others
+
+    inheritable
+      - not held before, and exec never adds to this set
+          all
+
+    bounding
+      + held before, and exec leaves this set alone
+          kill, net_raw
+      - not held before, and exec never adds to this set
+          all others
+
+    ambient
+      - not held before, and exec never adds to this set
+          all
+
+    """
+  expect_prediction("--uid 0 --euid 33 --bounding kill,net_raw", file, stdout)
+}
+
 // Expects the report to list kill first under this line, in this set's section.
 fn expect_reason(arguments: Str, name: Str, line: Str) {
   section = run_command("predict {arguments}").stdout
