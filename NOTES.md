@@ -6,9 +6,6 @@
    nosuid ticket says that the exec goes as for an ordinary file, which would keep it, as Linux does.
    But SPEC.md and rule 2 say that such a file always clears it, and the ticket doesn't name that rule.
    So the tool clears it, and warns that Linux keeps it. Keeping it needs an exception in both places.
-2. Should an ignored effective flag have a reason of its own? It only shows for a real root with another
-   effective user. The ticket has root keep its reasons, so `predict` says that "the file has no
-   effective flag", as it does for an ordinary file. For rule 6, an ignored flag counts as none.
 
 ## Rules that must always hold
 
@@ -18,7 +15,8 @@
 4. After an exec, my effective set is either my new permitted set or my new ambient set.
 5. A file can't hand me a capability outside my bounding set. I can only have one after exec if it
    was already in my own inheritable set.
-6. The rule that's given for a bit is true of it, and never contradicts the set that's printed.
+6. The rule that's given for a bit is true of it, and of the file as I described it, on any mount. It
+   never contradicts the set that's printed.
 7. If Linux would keep an ambient set that the tool clears, or run a file that the tool refuses only
    for bits 41 to 63, I'm warned. A policy checker can ask whether an exec gets either warning.
 8. Once no_new_privs is set, no run of steps ever adds to my permitted set.

@@ -296,6 +296,8 @@ pub proof fn each_rule_matches_its_bit(exec: Exec, after: Sets, name: SetName) {
 }
 
 // What each rule's reason tells a user about one capability, in terms of the sets that are printed.
+// A reason that says what the file lacks is about the file as it was described, so it mustn't use
+// counted_file.
 spec fn is_true_of(rule: Rule, exec: Exec, after: Sets, name: SetName, bit: Capability) -> Bool {
   Exec { thread, file } = exec
   was_held = has(thread.sets.get(name), bit)
@@ -328,7 +330,7 @@ spec fn is_true_of(rule: Rule, exec: Exec, after: Sets, name: SetName, bit: Capa
     :not_granted => not (is_offered or is_in_file or is_inheritable or was_held)
     :root_effective => is_permitted and is_treated_as_root(exec) and runs_as_root(exec)
     :file_effective => is_permitted and counted.is_effective
-    :not_raised => is_permitted and not is_ambient and not counted.is_effective
+    :not_raised => is_permitted and not is_ambient and not file.is_effective
     :not_permitted => not is_permitted
   }
 }
