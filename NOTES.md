@@ -50,7 +50,7 @@
 - If that cut removes anything, the effective user becomes the real one. That comes last, so the sets,
   and the reasons that `predict` gives for them, go by the effective user from before it.
 - On a nosuid mount, a setuid bit changes no user, the file's sets grant nothing, and its effective flag
-  counts as unset. Root is treated as it is for a file without capabilities, even if only the effective
+  raises nothing. Root is treated as it is for a file without capabilities, even if only the effective
   user is root. noroot and no_new_privs apply to what's left.
 - There, the file's bits and capabilities still clear ambient, by rule 2, and permitted and effective
   follow from that. There's a warning whenever that takes anything away.

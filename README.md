@@ -58,7 +58,9 @@ one. What's cut is listed as `- withheld by no_new_privs`.
 With `--nosuid`, the file's bits, its sets and its effective flag grant nothing, and the exec is never
 refused. It goes as it would for an ordinary file, except that a file that's setuid, setgid or carries
 capabilities still clears ambient, with a warning. Unless the thread is treated as root, what's in the
-file's sets is listed as `- in the file, but ignored on a nosuid mount`.
+file's sets is listed as `- in the file, but ignored on a nosuid mount`. If the file has the effective flag,
+what's permitted but not effective is listed as
+`- permitted, but not ambient, and a nosuid mount ignores the file's effective flag`.
 
 It exits with 0 if the exec runs, 1 if Linux would refuse it with EPERM, 2 for a wrong option or a
 thread that can't exist, and 3 if the output was lost.
@@ -224,9 +226,8 @@ For a file on a nosuid mount:
 For the rules that `predict` chooses as its reasons:
 
 - A capability gets a `+` rule exactly when it's in the set.
-- Each rule is true of its capability, and so is the rule for the user ids. But "the file has no
-  effective flag" also covers a flag that a nosuid mount ignores, and "the effective user" means the
-  acting user, even if no_new_privs then changes it.
+- Each rule is true of its capability, and of the file as it was described, on any mount. So is the rule
+  for the user ids. But "the effective user" means the acting user, even if no_new_privs then changes it.
 - If several rules would permit a capability, it gets the first of ambient, the bounding set and the
   inheritable set.
 - A capability is "ignored on a nosuid mount" exactly when it's in either set of a file on one, it

@@ -19,7 +19,7 @@ test "the generated execs reach every rule, and both outcomes" {
   for rule in Rule.all {
     tried = match rule {
       :withheld => execs.map(exec => with_no_new_privs(exec))
-      :ignored_on_nosuid => execs.map(exec => on_nosuid(exec))
+      :ignored_on_nosuid | :flag_ignored => execs.map(exec => on_nosuid(exec))
       else => execs
     }
 

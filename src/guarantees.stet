@@ -331,6 +331,7 @@ spec fn is_true_of(rule: Rule, exec: Exec, after: Sets, name: SetName, bit: Capa
     :root_effective => is_permitted and is_treated_as_root(exec) and runs_as_root(exec)
     :file_effective => is_permitted and counted.is_effective
     :not_raised => is_permitted and not is_ambient and not file.is_effective
+    :flag_ignored => is_permitted and not is_ambient and file.is_effective and file.is_nosuid
     :not_permitted => not is_permitted
   }
 }

@@ -32,6 +32,7 @@ pub table Rule            | is_held: Bool | reason: Str {
   root_effective          | true          | "permitted, and the effective user is root"
   file_effective          | true          | "permitted, and the file's effective flag is set"
   not_raised              | false         | "permitted, but not ambient, and the file has no effective flag"
+  flag_ignored            | false         | "permitted, but not ambient, and a nosuid mount ignores the file's effective flag"
   not_permitted           | false         | "not in the new permitted set"
 }
 
@@ -147,7 +148,8 @@ inline fn Facts.effective_rule(self) -> Rule {
   if not @permitted_rule().is_held { return :not_permitted }
   if @root_is_effective { return :root_effective }
   if @effective_flag_counts() { return :file_effective }
-  if @ambient_rule().is_held { :from_ambient } else { :not_raised }
+  if @ambient_rule().is_held { return :from_ambient }
+  if @file_is_effective { :flag_ignored } else { :not_raised }
 }
 
 inline fn unchanged_rule(was_held: Bool) -> Rule {

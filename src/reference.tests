@@ -171,7 +171,8 @@ test "on a nosuid mount root is treated as it is for a file without capabilities
   // Only for a real root could the ignored flag have raised anything.
   real_root = on_nosuid(exec_of(file, root, user))
   expect predict(real_root) == runs(0b1111, 0, 0)
-  expect rule(real_root, :effective, 2) == :not_raised
+  expect rule(real_root, :effective, 2) == :flag_ignored
+  expect rule(on_nosuid(exec_of(carrying(0b0100), root, user)), :effective, 2) == :not_raised
 
   disabled = on_nosuid(exec_of(file, root, root, noroot))
   expect predict(disabled) == runs(0, 0, 0)
