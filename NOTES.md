@@ -2,15 +2,12 @@
 
 ## Open questions about the spec
 
-1. Should a setuid, setgid or capability-carrying file keep ambient when it's on a nosuid mount? The
-   nosuid ticket says that the exec goes as for an ordinary file, which would keep it, as Linux does.
-   But SPEC.md and rule 2 say that such a file always clears it, and the ticket doesn't name that rule.
-   So the tool clears it, and warns that Linux keeps it. Keeping it needs an exception in both places.
+None.
 
 ## Rules that must always hold
 
 1. The packed version gives the same answer as the reference, on every input, alone or in a batch.
-2. A file that's setuid, setgid or carries capabilities leaves me no ambient capabilities.
+2. A file that's setuid, setgid or carries capabilities leaves me no ambient capabilities, on any mount.
 3. Every ambient capability is also permitted and inheritable.
 4. After an exec, my effective set is either my new permitted set or my new ambient set.
 5. A file can't hand me a capability outside my bounding set. I can only have one after exec if it

@@ -129,7 +129,7 @@ line anywhere, or input that can't be read, means exit code 2 and no output. The
 - Linux keeps ambient if a setuid or setgid bit changes no id, as none does under no_new_privs. The tool
   clears it, with a warning.
 - Linux also keeps ambient if it ignores a file's bits or capabilities because of the mount. The tool
-  clears it, as the spec says, with a warning. [NOTES.md](NOTES.md) asks whether it should.
+  clears it, as the spec says, with a warning.
 - Linux ignores a file's bits 41 to 63. The tool doesn't, and warns if it refuses an exec only for them.
 - Older kernels, before about 6.17, are thought to clear ambient even for an ordinary file, if the real
   and effective users differ. The tool keeps it and gives no warning, so there it can predict too much.
