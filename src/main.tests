@@ -1191,3 +1191,21 @@ test "a launch exits with 3 if any one message is lost, and still writes its out
     }
   }
 }
+
+test "a refusal names a mistyped capability, and doesn't mention a minus" with scenarios {
+  steps = "keep-caps\ndrop all,-net_bind_service,-dac_override,-dac_read_search,-setuid,-setgid,"
+    + "-sys_chroot,-audit_write,-net_rwa\n"
+  with_tool(() => {
+    in_option = refusal("predict --uid 1000 --bounding kill,bpf,net_rwa,chown")
+    expect in_option.contains("--bounding") and in_option.contains("net_rwa")
+    in_step = refusal("launch {as_root}", steps)
+    expect in_step.contains("line 2") and in_step.contains("net_rwa")
+    expect not in_option.contains("minus") and not in_step.contains("minus")
+  })
+}
+
+test "bench doesn't say that a count may be 0" with scenarios {
+  with_tool(() => {
+    expect refusal("bench --count 4294967296").contains("--count must be from 1 to 4294967295")
+  })
+}
