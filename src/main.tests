@@ -1209,3 +1209,125 @@ test "bench doesn't say that a count may be 0" with scenarios {
     expect refusal("bench --count 4294967296").contains("--count must be from 1 to 4294967295")
   })
 }
+
+// The options that the help shows with this word for their value. So a new one is tested too.
+fn options_taking(word: Str) -> List<Text> {
+  found = run_command("predict --help").stdout.lines().filter_map(line => {
+    if line.words().get(1) == word { line.words().first().map(name => "{name}") } else { none }
+  })
+
+  expect not found.is_empty()
+  found
+}
+
+// What standard error says of this list in each place that takes capabilities.
+fn refusals_of_set(list: Str) -> List<Text> {
+  var messages = List<Text>()
+  for option in options_taking("SET") {
+    messages.push(refusal_naming(option, "predict --uid 0 {option}={list}"))
+    is_files = option.starts_with("--file-")
+    if not is_files {
+      messages.push(refusal_naming(option, "launch --uid 0 {option} '{list}'"))
+    }
+
+    if option is "--bounding" | "--ambient" { continue }
+    step = "{if is_files { "exec" } else { "caps" }} {option}{if list == "" { "=" } else { " " }}"
+    messages.push(refusal_naming("line 2: {option}", "launch --uid 0", "exec\n{step}{list}"))
+  }
+
+  // Without its list, a step just has too few words.
+  if list == "" { return messages }
+  for step in ["drop", "raise"] {
+    messages.push(refusal_naming("line 2", "launch --uid 0", "exec\n{step} {list}"))
+  }
+
+  messages
+}
+
+fn refusals_of_bits(list: Str) -> List<Text> {
+  options_taking("BITS").flat_map(option => [
+    refusal_naming(option, "predict --uid 0 {option}={list}"),
+    refusal_naming(option, "launch --uid 0 {option} '{list}'"),
+  ])
+}
+
+fn refusal_naming(place: Str, arguments: Str, input: Str = "") -> Text {
+  message = refusal(arguments, input)
+  expect message.starts_with("execcaps: {place}")
+  message
+}
+
+// The typo is all that a message may quote, and it has to be quoted as it was typed.
+fn expect_blamed(typo: Str, message: Str) {
+  quoted = message.split('"').list()
+  if typo == "" {
+    expect quoted.size == 1 and message.contains("empty")
+  } else {
+    expect quoted.size == 3 and quoted[1] == typo
+  }
+}
+
+// None of these is a capability or a secure-bit.
+table Typo    | text: Str {
+  misspelled  | "net_rwa"
+  in_capitals | "CAP_Kil"
+  removed     | "-chwon"
+  bad_hex     | "0xg"
+  no_such_bit | "cap_64"
+  with_equals | "kill=ep"
+  not_ascii   | "é"
+  empty       | ""
+}
+
+test "a refusal quotes a list's first bad item, and only gives advice that fits" (
+  good_before: List<Bool>,
+  typo: Typo,
+  later: List<Typo>,
+) with scenarios {
+  rest = [typo.text] + later.map(other => other.text)
+  set = (good_before.map(is_all => if is_all { "all" } else { "kill,-0x6" }) + rest).join(",")
+  bits =
+    (good_before.map(is_first => if is_first { "noroot" } else { "keep_caps" }) + rest).join(",")
+  with_tool(() => {
+    for message in refusals_of_set(set) {
+      expect_blamed(typo.text, message)
+      expect message.contains("minus") == set.starts_with("-")
+    }
+
+    for message in refusals_of_bits(bits) {
+      expect_blamed(typo.text, message)
+      expect not message.contains("minus") and not message.contains("hex")
+    }
+  })
+}
+
+test "so it does for an empty list, a leading minus, and a very long list" with scenarios {
+  (list, typo) = each(
+    ("", ""),
+    ("-kill,chwon", "-kill"),
+    ("{"checkpoint_restore,".repeat(500)}net_rwa,chwon", "net_rwa"),
+  )
+  with_tool(
+    () => for message in refusals_of_set(list) {
+      expect_blamed(typo, message)
+      expect message.contains("all,-sys_admin") == list.starts_with("-")
+    }
+  )
+}
+
+test "only a number that may be octal gets the advice to write hex" with scenarios {
+  number = each("057", "00", "099999999999999999999999", "4294967296", "0x100000000", "-1")
+  with_tool(
+    () => for message in refusals_of_bits(number) {
+      expect_blamed(number, message)
+      expect message.contains("hex") == (number.starts_with("0") and not number.contains("x"))
+    }
+  )
+}
+
+test "each count that bench refuses gets its true range" (count: Int) with scenarios {
+  refused = if 1 <= count <= 4_294_967_295 { 1 - count } else { count }
+  with_tool(() => {
+    expect refusal("bench --count {refused}").contains("--count must be from 1 to 4294967295")
+  })
+}
