@@ -89,6 +89,9 @@ A step "needs" a capability in the effective set.
 - Unless the thread is treated as root, each capability in either set of a file on a nosuid mount is
   "in the file, but ignored on a nosuid mount", whatever else would keep it out of permitted.
 - A bare number such as `13` isn't a set, since it could be a mask or a capability's number.
+- The advice about a minus is only for a set that starts with one, as in `drop -kill` or
+  `--bounding -kill`. A separate word that starts with two is taken for an option.
+- A refusal quotes an item as it was typed, with its minus, up to its first 1,000 bytes.
 - A user id, the number in `cap_013` and the bench's numbers are decimal, even with a leading 0.
 - An option with a value is an error if it's given twice, in a step too. A flag may be repeated.
 

@@ -52,6 +52,9 @@ a mask (`0x3000`, or the 16 digits of /proc/PID/status), `all` or `none`. A `-` 
 it away from those before it, as in `all,-sys_admin`, so a list can't start with one. Any `--file-`
 option means that the file carries capabilities, even with an empty set.
 
+If a list of capabilities or secure-bits can't be read, standard error names the option or the line. It
+quotes the first item that's at fault, or says that it's empty.
+
 Under `--no-new-privs`, a setuid bit changes no user, and the new permitted set is cut down to the old
 one. What's cut is listed as `- withheld by no_new_privs`.
 

@@ -7,7 +7,8 @@ import ./exec { Exec, File, Outcome, Sets, Thread, UserId, root }
 import ./packed
 import ./reference
 
-pub type Count = u32 where it >= 1
+// It isn't a u32, since std/cli would then give that type's range for a count that's too large.
+pub type Count = Int where 1 <= it <= 4_294_967_295, "must be from 1 to 4294967295"
 
 // A batch and its results stay in the cache, so that the timing isn't mostly of memory.
 const batch_size = 4096

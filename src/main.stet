@@ -6,6 +6,7 @@ import io
 import ./bench
 import ./exec { Exec, Thread, is_valid_user }
 import ./launch_report
+import ./list_errors
 import ./options { Command }
 import ./packed
 import ./report
@@ -78,9 +79,15 @@ fn launch(start: Thread) -> u8 {
   if transcript.has_failed { exit_refused } else { 0 }
 }
 
-// The help is written like any other output, so that losing it has the same exit code.
 fn help_or_usage_error(stop: cli.Error) -> u8 {
+  arguments = Env.args()
+  if list_errors.describe(stop, arguments.map(argument => Str(argument))) is some(problem) {
+    return cli.report(cli.invalid("execcaps", problem))
+  }
+
   if stop.reason is not :help { return cli.report(stop) }
+
+  // The help is written like any other output, so that losing it has the same exit code.
   io.write_stdout(stop.help.map(line => "{line.unquoted()}\n").join(""))
   0
 }

@@ -1206,7 +1206,7 @@ test "a refusal names a mistyped capability, and doesn't mention a minus" with s
 
 test "bench doesn't say that a count may be 0" with scenarios {
   with_tool(() => {
-    expect refusal("bench --count 4294967296").contains("--count must be from 1 to 4294967295")
+    expect refusal("bench --count 4294967296").contains("--count: must be from 1 to 4294967295")
   })
 }
 
@@ -1328,6 +1328,6 @@ test "only a number that may be octal gets the advice to write hex" with scenari
 test "each count that bench refuses gets its true range" (count: Int) with scenarios {
   refused = if 1 <= count <= 4_294_967_295 { 1 - count } else { count }
   with_tool(() => {
-    expect refusal("bench --count {refused}").contains("--count must be from 1 to 4294967295")
+    expect refusal("bench --count {refused}").contains("--count: must be from 1 to 4294967295")
   })
 }

@@ -46,6 +46,9 @@ pub fn short_list(mask: Mask) -> Text {
   text
 }
 
+// Why a list is refused. Each case has the first item that's at fault, as it was typed.
+pub type BadList = unreadable(Text) | leading_minus(Text) | octal(Text)
+
 // Reads one item of a list, in lower case.
 fn read_item(item: Str) -> Mask? {
   if item == "none" { return 0 }
@@ -83,24 +86,24 @@ pub CapabilityList is Shown {
 }
 
 pub CapabilityList is FromText {
-  misfit = "must be capability names with commas, a hex mask such as 0x3000, all or none. "
-    + "A minus can't come first, so write all,-sys_admin for all but one"
+  misfit = "must be capability names with commas, a hex mask such as 0x3000, all or none"
 
   fn read(text: Str) -> CapabilityList? {
-    // With nothing before it, a minus could take from the option's default or from the empty set.
-    if text.starts_with("-") { return none }
-
-    var mask: Mask = 0
-    for item in text.lower_ascii().split(',') {
-      if item.strip_prefix("-") is some(removed) {
-        mask &= ~(try read_item(removed))
-      } else {
-        mask |= try read_item(item)
-      }
-    }
-
-    CapabilityList { mask }
+    read_capabilities(text) catch _ { return none }
   }
+}
+
+pub fn read_capabilities(text: Str) -> CapabilityList {
+  // With nothing before it, a minus could take from the option's default or from the empty set.
+  if text.starts_with("-") { fail BadList.leading_minus(text.cut(',').0) }
+
+  var mask: Mask = 0
+  for item in text.split(',') {
+    members = read_item(item.trim_prefix("-").lower_ascii()) else fail BadList.unreadable(item)
+    mask = if item.starts_with("-") { mask & ~members } else { mask | members }
+  }
+
+  CapabilityList { mask }
 }
 
 // capsh prints the secure-bits 0x2f as 057.
@@ -116,29 +119,31 @@ pub SecureBits is Shown {
 }
 
 pub SecureBits is FromText {
-  misfit = "must be a 32-bit number, or names with commas, such as noroot,noroot_locked. "
-    + "A number that starts with 0 may be octal, so write it in hex, as in 0x2f for 057"
+  misfit = "must be a 32-bit number, or names with commas, such as noroot,noroot_locked"
 
   fn read(text: Str) -> SecureBits? {
-    if may_be_octal(text) { return none }
-
-    lower = text.lower_ascii()
-    if lower == "none" { return SecureBits { bits: 0 } }
-    number = if lower.strip_prefix("0x") is some(digits) {
-      read_hex(digits)
-    } else {
-      lower.to_u64()
-    }
-
-    if number is some(value) { return SecureBits { bits: try u32.of(value) } }
-
-    var bits: u32 = 0
-    for item in lower.split(',') {
-      bits |= u32(1) << try secure_bit_names.find(item.trim_prefix("secbit_"))
-    }
-
-    SecureBits { bits }
+    read_secure_bits(text) catch _ { return none }
   }
+}
+
+pub fn read_secure_bits(text: Str) -> SecureBits {
+  if may_be_octal(text) { fail BadList.octal(text) }
+
+  lower = text.lower_ascii()
+  if lower == "none" { return SecureBits { bits: 0 } }
+  number = if lower.strip_prefix("0x") is some(digits) { read_hex(digits) } else { lower.to_u64() }
+  if number is some(value) {
+    return SecureBits { bits: u32.of(value) else fail BadList.unreadable(text) }
+  }
+
+  var bits: u32 = 0
+  for item in text.split(',') {
+    bit = secure_bit_names.find(item.lower_ascii().trim_prefix("secbit_"))
+      else fail BadList.unreadable(item)
+    bits |= u32(1) << bit
+  }
+
+  SecureBits { bits }
 }
 
 const max_user: UserId = 4_294_967_294

@@ -97,7 +97,7 @@ pub fn FileOptions.file(self) -> File {
 }
 
 pub data BenchOptions {
-  count: bench.Count = 250_000,  // how many execs to generate
+  count: bench.Count = 250_000,  // how many execs to generate (at least 1)
   seed: u64 = 1,                 // the same seed gives the same execs
 }
 

@@ -2,6 +2,7 @@
 import cli
 import system
 import ./launch { NewSets, Step }
+import ./list_errors
 import ./names { CapabilityList, User }
 import ./options { FileOptions }
 
@@ -38,10 +39,11 @@ pub fn read_line(number: Int, bytes: [u8]) -> Line? {
   text = bytes.utf8() else fail Malformed { line_number: number, problem: "it isn't UTF-8" }
   words = text.words().list()
   written = cli.parse<WrittenStep>("launch", words) catch e {
-    fail Malformed {
-      line_number: number,
-      problem: if e.reason is :help { "a step can't ask for help" } else { "{e}" },
+    if e.reason is :help {
+      fail Malformed { line_number: number, problem: "a step can't ask for help" }
     }
+
+    fail Malformed { line_number: number, problem: list_errors.describe(e, words) else "{e}" }
   }
 
   if repeated_option(words) is some(name) {

@@ -68,7 +68,10 @@ test "a malformed line is refused, with its number and the problem" {
     ("user 4294967296", "from 0"),
     ("drop", "too few"),
     ("drop kil", "capability names"),
-    ("drop -kill", "unknown option"),
+    ("drop -kill", "write all,-sys_admin"),
+    ("drop --kill", "unknown option --kill"),
+    ("drop chown -kill", "unknown option"),
+    ("caps --permitted --effective kill", "needs a value"),
     ("raise kill, chown", "too many"),
     ("no-new-privs 1", "operands"),
     ("help", "can't ask for help"),
