@@ -275,6 +275,8 @@ src/options.stet.
 - Reading the options, and printing the sets, the words of each rule, the warnings and the exit code.
   Generated execs go through the whole command. They're compared with the reference, and have to get
   a warning where a model of Linux differs from it.
+- That secure-bits in octal are refused, and that a refusal names the right item or range. Generated
+  lists and user ids go to every option and step that takes one.
 - That each name of a capability or a secure-bit has the number that Linux's headers give it.
 - The bench: that one wrong bit stops it, that its times and rates are right on a clock that the test
   drives, that neither version gains by going first or second, and that a seed gives the same count
