@@ -8,7 +8,8 @@ None.
 
 1. The packed version gives the same answer as the reference, on every input, alone or in a batch.
 2. A file that's setuid, setgid or carries capabilities leaves me no ambient capabilities, on any mount.
-3. Every ambient capability is also permitted and inheritable.
+3. After every exec and every other step, ambient is within permitted and inheritable, effective is
+   within permitted, and bounding hasn't grown.
 4. After an exec, my effective set is either my new permitted set or my new ambient set.
 5. A file can't hand me a capability outside my bounding set. I can only have one after exec if it
    was already in my own inheritable set.
@@ -17,13 +18,11 @@ None.
 7. If Linux would keep an ambient set that the tool clears, or run a file that the tool refuses only
    for bits 41 to 63, I'm warned. A policy checker can ask whether an exec gets either warning.
 8. Once no_new_privs is set, no run of steps ever adds to my permitted set.
-9. After every step, ambient is within permitted and inheritable, effective is within permitted, and
-   bounding hasn't grown.
-10. An exec in a launch gives just the sets that `predict` gives for that thread.
-11. A file on a nosuid mount never gives me a capability or a user id that an ordinary file wouldn't.
-12. An exec of a file on a nosuid mount is never refused.
-13. The command never predicts for user id 4294967295.
-14. A launch that exits with 0 or 1 has written every warning that it had.
+9. An exec in a launch gives just the sets that `predict` gives for that thread.
+10. An exec of a file on a nosuid mount is never refused, and never gives me a capability or a user id
+    that an ordinary file's wouldn't.
+11. The command never predicts for user id 4294967295.
+12. A launch that exits with 0 or 1 has written every warning that it had.
 
 ## Other rules
 
