@@ -8,7 +8,16 @@ import ./linux
 import ./names
 import ./reference
 
-fn with_tool(scene: fn()) { scenarios.run(main, autostart: false, scene) }
+pub fn with_tool(scene: fn()) { scenarios.run(main, autostart: false, scene) }
+
+pub const as_root = "--uid 0 --permitted all --effective all"
+
+// Expects the command to be rejected as bad input, and returns what standard error says.
+pub fn rejection(arguments: Str, steps: Str = "") -> Text {
+  ran = run_command(arguments, steps)
+  expect (ran.exit_code, ran.stdout) == (2, "")
+  ran.stderr
+}
 
 // The permitted, effective, inheritable, bounding and ambient sets that a prediction prints.
 fn printed_sets(arguments: Str) -> List<Int> {
@@ -548,20 +557,20 @@ fn file_arguments(file: File) -> Text {
 fn listed(mask: Mask) -> Text { names.list(mask).join(", ") }
 
 // A generated exec may have user id 4294967295, which only a policy checker can ask about. Then
-// this expects both commands to refuse it.
-fn is_refused_for_no_user(exec: Exec) -> Bool {
+// this expects both commands to reject it.
+fn is_rejected_for_no_user(exec: Exec) -> Bool {
   Exec { thread, file } = exec
   owner = if file.is_setuid { file.owner } else { 0 }
   if not [thread.real_user, thread.effective_user, owner].has(4_294_967_295) { return false }
 
-  expect refusal("predict {arguments_for(exec)}").contains("0 to 4294967294")
-  expect refusal("launch {thread_arguments(thread)}", "exec{file_arguments(file)}")
+  expect rejection("predict {arguments_for(exec)}").contains("0 to 4294967294")
+  expect rejection("launch {thread_arguments(thread)}", "exec{file_arguments(file)}")
     .contains("0 to 4294967294")
   true
 }
 
 fn check_command(exec: Exec) {
-  if is_refused_for_no_user(exec) { return }
+  if is_rejected_for_no_user(exec) { return }
   ran = run_command("predict {arguments_for(exec)}")
   match reference.predict(exec) {
     :refused(missing) => {
@@ -625,7 +634,7 @@ fn outcome_on_linux(exec: Exec) -> Outcome {
 }
 
 fn check_against_linux(exec: Exec) {
-  if is_refused_for_no_user(exec) { return }
+  if is_rejected_for_no_user(exec) { return }
   warnings = warnings_in(run_command("predict {arguments_for(exec)}").stdout)
   is_warned = warnings.any(text => text.contains("Linux"))
   expect is_warned == (linux.difference(exec) is not none)
@@ -645,27 +654,25 @@ test "so it has when the sets are dense and mixed" with scenarios {
   with_tool(() => for exec in mixed_execs(100, 8) { check_against_linux(with_real_thread(exec)) })
 }
 
-fn expect_usage_error(arguments: Str, message: Str) {
-  ran = run_command(arguments)
-  expect (ran.exit_code, ran.stdout) == (2, "")
-  expect ran.stderr.contains(message)
-}
-
 test "a thread that can't exist, or a wrong option, exits with 2" with scenarios {
   with_tool(() => {
-    expect_usage_error("predict --uid 7 --effective kill", "--effective has to be within")
-    expect_usage_error("predict --uid 7 --ambient kill --permitted kill", "--ambient has to be")
-    expect_usage_error("predict --uid 7 --ambient kill --inheritable kill", "--ambient has to be")
-    expect_usage_error("predict", "--uid is needed")
-    expect_usage_error("predict --uid 4294967296", "--uid")
-    expect_usage_error("predict --uid 7 --bounding kil", "--bounding")
-    expect_usage_error("predict --uid 7 --bounding kill --bounding bpf", "was given twice")
+    expect rejection("predict --uid 7 --effective kill").contains("--effective has to be within")
+    expect rejection("predict --uid 7 --ambient kill --permitted kill")
+      .contains("--ambient has to be")
+    expect rejection("predict --uid 7 --ambient kill --inheritable kill")
+      .contains("--ambient has to be")
+    expect rejection("predict").contains("--uid is needed")
+    expect rejection("predict --uid 4294967296").contains("--uid")
+    expect rejection("predict --uid 7 --bounding kil").contains("--bounding")
+    expect rejection("predict --uid 7 --bounding kill --bounding bpf").contains("was given twice")
   })
 }
 
 test "a set that starts with a minus is refused, and the message says what to write"
     with scenarios {
-  with_tool(() => expect_usage_error("predict --uid 0 --bounding=-sys_admin", "all,-sys_admin"))
+  with_tool(() => {
+    expect rejection("predict --uid 0 --bounding=-sys_admin").contains("all,-sys_admin")
+  })
 }
 
 // Someone who is told that a service holds less than it does would stop hardening it too soon.
@@ -685,25 +692,6 @@ test "taking capabilities out of the bounding set never loses one that wasn't na
     if starts_with_all or ran.exit_code != 2 {
       expect ran.stdout.starts_with("permitted    0x{kept.hex(16)}\n")
     }
-  })
-}
-
-test "bench reports on both versions" with scenarios {
-  with_tool(() => {
-    ran = run_command("bench --count 3 --seed 9")
-    expect (ran.exit_code, ran.stderr) == (0, "")
-    expect ran.stdout.starts_with("execs: 3 from seed 9,")
-    expect ran.stdout.contains("\nreference ") and ran.stdout.contains("\npacked ")
-    expect_usage_error("bench --count 0", "--count")
-  })
-}
-
-test "bench generates its execs from the seed that it's given" with scenarios {
-  seed: u64 = each(1, 2)
-  refused = bench.generate(200, seed).count(exec => packed.predict(exec) is :refused(_))
-  with_tool(() => {
-    expect run_command("bench --count 200 --seed {seed}").stdout
-      .starts_with("execs: 200 from seed {seed}, with {refused} refused\n")
   })
 }
 
@@ -749,7 +737,7 @@ test "a web server keeps one capability through a change of user" with scenarios
     ambient      0x0000000000000400
 
     """
-  expect_launch("--uid 0 --permitted all --effective all", steps, CommandResult { stdout })
+  expect_launch(as_root, steps, CommandResult { stdout })
 }
 
 test "an exec clears keep_caps, so a later change of user loses everything" with scenarios {
@@ -785,7 +773,7 @@ test "an exec clears keep_caps, so a later change of user loses everything" with
     ambient      0x0000000000000000
 
     """
-  expect_launch("--uid 0 --permitted all --effective all", steps, CommandResult { stdout })
+  expect_launch(as_root, steps, CommandResult { stdout })
 }
 
 test "a failing step ends the launch, and the ending follows" with scenarios {
@@ -812,11 +800,7 @@ test "a failing step ends the launch, and the ending follows" with scenarios {
 
     """
   stderr = "execcaps: line 3: drop fails, since changing the bounding set needs setpcap in the effective set\n"
-  expect_launch("--uid 0 --permitted all --effective all", steps, CommandResult {
-    exit_code: 1,
-    stdout,
-    stderr,
-  })
+  expect_launch(as_root, steps, CommandResult { exit_code: 1, stdout, stderr })
 }
 
 test "a cut by no_new_privs makes the real user effective" with scenarios {
@@ -931,11 +915,7 @@ test "an exec that's refused elsewhere runs on a nosuid mount, as the same user"
     """
   stderr = "execcaps: line 3: exec fails, since the file's effective flag is set, and it can't get "
     + "all of its permitted set: net_raw\n"
-  expect_launch("--uid 0 --permitted all --effective all", steps, CommandResult {
-    exit_code: 1,
-    stdout,
-    stderr,
-  })
+  expect_launch(as_root, steps, CommandResult { exit_code: 1, stdout, stderr })
 }
 
 test "a file on a nosuid mount leaves no_new_privs nothing to cut, so the effective user stays"
@@ -1015,7 +995,7 @@ test "a launch with no steps prints just the ending" with scenarios {
 }
 
 fn check_launch_against_predict(exec: Exec) {
-  if is_refused_for_no_user(exec) { return }
+  if is_rejected_for_no_user(exec) { return }
   predicted = run_command("predict {arguments_for(exec)}")
   launched = run_command(
     "launch {thread_arguments(exec.thread)}",
@@ -1075,26 +1055,17 @@ fn expect_reasons(thread: Str, step: Str, reasons: [Str]) {
 
 test "launch takes only the options of a thread that can exist" with scenarios {
   with_tool(() => {
-    expect_usage_error("launch", "--uid is needed")
-    expect_usage_error("launch --uid 7 --effective kill", "--effective has to be within")
-    expect_usage_error("launch --uid 7 --setuid 0", "unknown option")
-    expect_usage_error("launch --uid 1000 --nosuid", "unknown option --nosuid")
+    expect rejection("launch").contains("--uid is needed")
+    expect rejection("launch --uid 7 --effective kill").contains("--effective has to be within")
+    expect rejection("launch --uid 7 --setuid 0").contains("unknown option")
+    expect rejection("launch --uid 1000 --nosuid").contains("unknown option --nosuid")
   })
-}
-
-const as_root = "--uid 0 --permitted all --effective all"
-
-// Returns what standard error says.
-fn refusal(arguments: Str, input: Str = "") -> Text {
-  ran = run_command(arguments, input)
-  expect (ran.exit_code, ran.stdout) == (2, "")
-  ran.stderr
 }
 
 test "user id 4294967295 is refused, since it means no user" with scenarios {
   with_tool(() => {
-    expect refusal("launch {as_root}", "user 4294967295\nexec\n").contains("0 to 4294967294")
-    expect refusal("predict --uid 1000 --setuid 4294967295").contains("0 to 4294967294")
+    expect rejection("launch {as_root}", "user 4294967295\nexec\n").contains("0 to 4294967294")
+    expect rejection("predict --uid 1000 --setuid 4294967295").contains("0 to 4294967294")
   })
 }
 
@@ -1116,7 +1087,7 @@ fn check_user(id: i128) {
     if 0 <= id <= 4_294_967_294 {
       expect run_command(arguments, steps).exit_code == 0
     } else {
-      message = refusal(arguments, steps)
+      message = rejection(arguments, steps)
       expect message.contains(place) and message.contains("from 0 to 4294967294")
     }
   }
@@ -1134,7 +1105,7 @@ test "so it is at the ends of the range, and far beyond them" with scenarios {
 
 test "secure-bits in capsh's octal are refused, and the message says to write hex" with scenarios {
   with_tool(() => {
-    message = refusal("launch {as_root} --secure-bits 057", "user 1000\n")
+    message = rejection("launch {as_root} --secure-bits 057", "user 1000\n")
     expect message.contains("--secure-bits") and message.contains("hex")
   })
 }
@@ -1196,17 +1167,11 @@ test "a refusal names a mistyped capability, and doesn't mention a minus" with s
   steps = "keep-caps\ndrop all,-net_bind_service,-dac_override,-dac_read_search,-setuid,-setgid,"
     + "-sys_chroot,-audit_write,-net_rwa\n"
   with_tool(() => {
-    in_option = refusal("predict --uid 1000 --bounding kill,bpf,net_rwa,chown")
+    in_option = rejection("predict --uid 1000 --bounding kill,bpf,net_rwa,chown")
     expect in_option.contains("--bounding") and in_option.contains("net_rwa")
-    in_step = refusal("launch {as_root}", steps)
+    in_step = rejection("launch {as_root}", steps)
     expect in_step.contains("line 2") and in_step.contains("net_rwa")
     expect not in_option.contains("minus") and not in_step.contains("minus")
-  })
-}
-
-test "bench doesn't say that a count may be 0" with scenarios {
-  with_tool(() => {
-    expect refusal("bench --count 4294967296").contains("--count: must be from 1 to 4294967295")
   })
 }
 
@@ -1252,7 +1217,7 @@ fn refusals_of_bits(list: Str) -> List<Text> {
 }
 
 fn refusal_naming(place: Str, arguments: Str, input: Str = "") -> Text {
-  message = refusal(arguments, input)
+  message = rejection(arguments, input)
   expect message.starts_with("execcaps: {place}")
   message
 }
@@ -1323,11 +1288,4 @@ test "only a number that may be octal gets the advice to write hex" with scenari
       expect message.contains("hex") == (number.starts_with("0") and not number.contains("x"))
     }
   )
-}
-
-test "each count that bench refuses gets its true range" (count: Int) with scenarios {
-  refused = if 1 <= count <= 4_294_967_295 { 1 - count } else { count }
-  with_tool(() => {
-    expect refusal("bench --count {refused}").contains("--count: must be from 1 to 4294967295")
-  })
 }
