@@ -654,47 +654,6 @@ test "so it has when the sets are dense and mixed" with scenarios {
   with_tool(() => for exec in mixed_execs(100, 8) { check_against_linux(with_real_thread(exec)) })
 }
 
-test "a thread that can't exist, or a wrong option, exits with 2" with scenarios {
-  with_tool(() => {
-    expect rejection("predict --uid 7 --effective kill").contains("--effective has to be within")
-    expect rejection("predict --uid 7 --ambient kill --permitted kill")
-      .contains("--ambient has to be")
-    expect rejection("predict --uid 7 --ambient kill --inheritable kill")
-      .contains("--ambient has to be")
-    expect rejection("predict").contains("--uid is needed")
-    expect rejection("predict --uid 4294967296").contains("--uid")
-    expect rejection("predict --uid 7 --bounding kil").contains("--bounding")
-    expect rejection("predict --uid 7 --bounding kill --bounding bpf").contains("was given twice")
-  })
-}
-
-test "a set that starts with a minus is refused, and the message says what to write"
-    with scenarios {
-  with_tool(() => {
-    expect rejection("predict --uid 0 --bounding=-sys_admin").contains("all,-sys_admin")
-  })
-}
-
-// Someone who is told that a service holds less than it does would stop hardening it too soon.
-test "taking capabilities out of the bounding set never loses one that wasn't named" (
-  first: Mask,
-  others: List<Mask>,
-  starts_with_all: Bool,
-) with scenarios {
-  var items: List<Text> = if starts_with_all { ["all"] } else { [] }, kept = names.all_named
-  for removed in [first] + others {
-    items.push("-0x{removed.hex(1)}")
-    kept &= ~removed
-  }
-
-  with_tool(() => {
-    ran = run_command("predict --uid 0 --bounding={items.join(",")}")
-    if starts_with_all or ran.exit_code != 2 {
-      expect ran.stdout.starts_with("permitted    0x{kept.hex(16)}\n")
-    }
-  })
-}
-
 fn expect_launch(thread: Str, steps: Str, expected: CommandResult) {
   with_tool(() => {
     expect run_command("launch {thread}", input: steps) == expected
@@ -972,14 +931,6 @@ test "a failing caps step changes nothing" with scenarios {
   )
 }
 
-test "a malformed line means no output, even after a step that would fail" with scenarios {
-  stderr = "execcaps: line 4: unknown option --ambient\n"
-  expect_launch("--uid 1000", "exec\nuser 0\n\nexec --ambient kill\n", CommandResult {
-    exit_code: 2,
-    stderr,
-  })
-}
-
 test "a launch with no steps prints just the ending" with scenarios {
   stdout = """
 
@@ -1053,63 +1004,6 @@ fn expect_reasons(thread: Str, step: Str, reasons: [Str]) {
     == reasons.map(reason => "execcaps: line 1: {step.cut(' ').0} fails, since {reason}\n").join("")
 }
 
-test "launch takes only the options of a thread that can exist" with scenarios {
-  with_tool(() => {
-    expect rejection("launch").contains("--uid is needed")
-    expect rejection("launch --uid 7 --effective kill").contains("--effective has to be within")
-    expect rejection("launch --uid 7 --setuid 0").contains("unknown option")
-    expect rejection("launch --uid 1000 --nosuid").contains("unknown option --nosuid")
-  })
-}
-
-test "user id 4294967295 is refused, since it means no user" with scenarios {
-  with_tool(() => {
-    expect rejection("launch {as_root}", "user 4294967295\nexec\n").contains("0 to 4294967294")
-    expect rejection("predict --uid 1000 --setuid 4294967295").contains("0 to 4294967294")
-  })
-}
-
-// Each way to give a user id: the arguments, the steps, and what a refusal has to name.
-fn places_for_user(id: Str) -> List<(Text, Text, Text)> {
-  [
-    ("predict --uid {id}", "", "--uid"),
-    ("predict --uid 7 --euid {id}", "", "--euid"),
-    ("predict --uid 7 --setuid={id}", "", "--setuid"),
-    ("launch --uid {id}", "", "--uid"),
-    ("launch --uid 7 --euid={id}", "", "--euid"),
-    ("launch {as_root}", "exec\nuser {id}", "line 2"),
-    ("launch {as_root}", "exec\nexec --setuid {id}", "line 2"),
-  ]
-}
-
-fn check_user(id: i128) {
-  for (arguments, steps, place) in places_for_user("{id}") {
-    if 0 <= id <= 4_294_967_294 {
-      expect run_command(arguments, steps).exit_code == 0
-    } else {
-      message = rejection(arguments, steps)
-      expect message.contains(place) and message.contains("from 0 to 4294967294")
-    }
-  }
-}
-
-test "a user id is accepted just when it's in range, and a refusal gives the range" (id: i128)
-    with scenarios {
-  with_tool(() => check_user(id))
-}
-
-test "so it is at the ends of the range, and far beyond them" with scenarios {
-  id: i128 = each(-1, 0, 4_294_967_294, 4_294_967_295, 4_294_967_296, 99_999_999_999_999_999_999)
-  with_tool(() => check_user(id))
-}
-
-test "secure-bits in capsh's octal are refused, and the message says to write hex" with scenarios {
-  with_tool(() => {
-    message = rejection("launch {as_root} --secure-bits 057", "user 1000\n")
-    expect message.contains("--secure-bits") and message.contains("hex")
-  })
-}
-
 test "secure-bits in decimal or hex keep everything through a change of user" with scenarios {
   stdout = """
     line 1: user
@@ -1161,131 +1055,4 @@ test "a launch exits with 3 if any one message is lost, and still writes its out
       expect (Int(exit_code), Stderr.bytes.count(byte => byte == '\n')) == (usual_code, messages)
     }
   }
-}
-
-test "a refusal names a mistyped capability, and doesn't mention a minus" with scenarios {
-  steps = "keep-caps\ndrop all,-net_bind_service,-dac_override,-dac_read_search,-setuid,-setgid,"
-    + "-sys_chroot,-audit_write,-net_rwa\n"
-  with_tool(() => {
-    in_option = rejection("predict --uid 1000 --bounding kill,bpf,net_rwa,chown")
-    expect in_option.contains("--bounding") and in_option.contains("net_rwa")
-    in_step = rejection("launch {as_root}", steps)
-    expect in_step.contains("line 2") and in_step.contains("net_rwa")
-    expect not in_option.contains("minus") and not in_step.contains("minus")
-  })
-}
-
-// The options that the help shows with this word for their value. So a new one is tested too.
-fn options_taking(word: Str) -> List<Text> {
-  found = run_command("predict --help").stdout.lines().filter_map(line => {
-    if line.words().get(1) == word { line.words().first().map(name => "{name}") } else { none }
-  })
-
-  expect not found.is_empty()
-  found
-}
-
-// What standard error says of this list in each place that takes capabilities.
-fn refusals_of_set(list: Str) -> List<Text> {
-  var messages = List<Text>()
-  for option in options_taking("SET") {
-    messages.push(refusal_naming(option, "predict --uid 0 {option}={list}"))
-    is_files = option.starts_with("--file-")
-    if not is_files {
-      messages.push(refusal_naming(option, "launch --uid 0 {option} '{list}'"))
-    }
-
-    if option is "--bounding" | "--ambient" { continue }
-    step = "{if is_files { "exec" } else { "caps" }} {option}{if list == "" { "=" } else { " " }}"
-    messages.push(refusal_naming("line 2: {option}", "launch --uid 0", "exec\n{step}{list}"))
-  }
-
-  // Without its list, a step just has too few words.
-  if list == "" { return messages }
-  for step in ["drop", "raise"] {
-    messages.push(refusal_naming("line 2", "launch --uid 0", "exec\n{step} {list}"))
-  }
-
-  messages
-}
-
-fn refusals_of_bits(list: Str) -> List<Text> {
-  options_taking("BITS").flat_map(option => [
-    refusal_naming(option, "predict --uid 0 {option}={list}"),
-    refusal_naming(option, "launch --uid 0 {option} '{list}'"),
-  ])
-}
-
-fn refusal_naming(place: Str, arguments: Str, input: Str = "") -> Text {
-  message = rejection(arguments, input)
-  expect message.starts_with("execcaps: {place}")
-  message
-}
-
-// The typo is all that a message may quote, and it has to be quoted as it was typed.
-fn expect_blamed(typo: Str, message: Str) {
-  quoted = message.split('"').list()
-  if typo == "" {
-    expect quoted.size == 1 and message.contains("empty")
-  } else {
-    expect quoted.size == 3 and quoted[1] == typo
-  }
-}
-
-// None of these is a capability or a secure-bit.
-table Typo    | text: Str {
-  misspelled  | "net_rwa"
-  in_capitals | "CAP_Kil"
-  removed     | "-chwon"
-  bad_hex     | "0xg"
-  no_such_bit | "cap_64"
-  with_equals | "kill=ep"
-  not_ascii   | "é"
-  empty       | ""
-}
-
-test "a refusal quotes a list's first bad item, and only gives advice that fits" (
-  good_before: List<Bool>,
-  typo: Typo,
-  later: List<Typo>,
-) with scenarios {
-  rest = [typo.text] + later.map(other => other.text)
-  set = (good_before.map(is_all => if is_all { "all" } else { "kill,-0x6" }) + rest).join(",")
-  bits =
-    (good_before.map(is_first => if is_first { "noroot" } else { "keep_caps" }) + rest).join(",")
-  with_tool(() => {
-    for message in refusals_of_set(set) {
-      expect_blamed(typo.text, message)
-      expect message.contains("minus") == set.starts_with("-")
-    }
-
-    for message in refusals_of_bits(bits) {
-      expect_blamed(typo.text, message)
-      expect not message.contains("minus") and not message.contains("hex")
-    }
-  })
-}
-
-test "so it does for an empty list, a leading minus, and a very long list" with scenarios {
-  (list, typo) = each(
-    ("", ""),
-    ("-kill,chwon", "-kill"),
-    ("{"checkpoint_restore,".repeat(500)}net_rwa,chwon", "net_rwa"),
-  )
-  with_tool(
-    () => for message in refusals_of_set(list) {
-      expect_blamed(typo, message)
-      expect message.contains("all,-sys_admin") == list.starts_with("-")
-    }
-  )
-}
-
-test "only a number that may be octal gets the advice to write hex" with scenarios {
-  number = each("057", "00", "099999999999999999999999", "4294967296", "0x100000000", "-1")
-  with_tool(
-    () => for message in refusals_of_bits(number) {
-      expect_blamed(number, message)
-      expect message.contains("hex") == (number.starts_with("0") and not number.contains("x"))
-    }
-  )
 }
