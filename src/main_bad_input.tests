@@ -133,6 +133,13 @@ test "a malformed line means no output, even after a step that would fail" with 
   })
 }
 
+test "a step can't give an option's value twice" with scenarios {
+  with_tool(() => {
+    expect rejection("launch --uid 1000", "exec\nexec --setuid 0 --setuid=33\n")
+      == "execcaps: line 2: --setuid was given twice\n"
+  })
+}
+
 // User ids
 
 test "user id 4294967295 is rejected, since it means no user" with scenarios {
@@ -211,6 +218,14 @@ test "a set that starts with a minus is rejected, and the message says what to w
     with scenarios {
   with_tool(() => {
     expect rejection("predict --uid 0 --bounding=-sys_admin").contains("all,-sys_admin")
+    expect rejection("launch {as_root}", "drop -kill\n").contains("A minus can't come first")
+  })
+}
+
+test "a rejection says that an item in the middle of a list is empty" with scenarios {
+  with_tool(() => {
+    expect rejection("predict --uid 1000 --file-inheritable kill,,bpf")
+      .starts_with("execcaps: --file-inheritable has an empty item.")
   })
 }
 

@@ -210,6 +210,60 @@ test "a failing caps step changes nothing" with scenarios {
   )
 }
 
+test "a lock lasts through an exec, and a long list is printed from all" with scenarios {
+  steps = """
+    exec --setgid --file-effective --file-permitted kill,setpcap --setgid --file-effective
+    drop 0x1fffff,cap_41
+    keep-caps
+    exec
+
+    """
+  stdout = """
+    line 1: exec
+      permitted loses all,-kill,-setpcap
+      effective loses all,-kill,-setpcap
+    line 2: drop
+      bounding loses all,-sys_admin,-sys_boot,-sys_nice,-sys_resource,-sys_time,-sys_tty_config,-mknod,-lease,-audit_write,-audit_control,-setfcap,-mac_override,-mac_admin,-syslog,-wake_alarm,-block_suspend,-audit_read,-perfmon,-bpf,-checkpoint_restore
+    line 3: keep-caps
+      fails with EPERM
+
+    uid 0 euid 0
+    permitted    0x0000000000000120
+    effective    0x0000000000000120
+    inheritable  0x0000000000000000
+    bounding     0x000001ffffe00000
+    ambient      0x0000000000000000
+
+    """
+  stderr = "execcaps: line 3: keep-caps fails, since the keep_caps_locked secure-bit is on\n"
+  expect_launch("{as_root} --secure-bits noroot,keep_caps_locked", steps, CommandResult {
+    exit_code: 1,
+    stdout,
+    stderr,
+  })
+}
+
+test "indented steps with CR LF are followed, up to a raise that's turned off" with scenarios {
+  thread = "--uid 1000 --euid 0 --permitted kill,net_raw --inheritable kill "
+    + "--secure-bits SECBIT_NO_CAP_AMBIENT_RAISE"
+  steps = "  # an indented comment\r\n  user 0\r\nraise kill\r\n"
+  stdout = """
+    line 2: user
+    line 3: raise
+      fails with EPERM
+
+    uid 0 euid 0
+    permitted    0x0000000000002020
+    effective    0x0000000000000000
+    inheritable  0x0000000000000020
+    bounding     0x000001ffffffffff
+    ambient      0x0000000000000000
+
+    """
+  stderr = "execcaps: line 3: raise fails, since the no_cap_ambient_raise secure-bit is on\n"
+  expect_launch(thread, steps, CommandResult { exit_code: 1, stdout, stderr })
+}
+
 test "standard error gives each reason that a step fails, in its own words" with scenarios {
   with_tool(() => {
     expect_step_fails("--uid 7", "user 8", [

@@ -1,5 +1,5 @@
 // The warnings that `predict` prints, and when it has to print one.
-import server/scenarios { run_command }
+import server/scenarios { CommandResult, run_command }
 import ./exec { Exec, File, Outcome, Sets, Thread }
 import ./helpers { mixed_execs }
 import ./linux
@@ -134,6 +134,122 @@ test "a refusal that rests only on bits with no name gets a warning" with scenar
     ran = run_command("predict --uid 0 --file-permitted net_raw,cap_41 --file-effective")
     expect ran.exit_code == 1
     expect warnings_in(ran.stdout.trim_end()) == [warning]
+  })
+}
+
+// Where a warning goes in the report
+
+test "a warning follows a refusal" with scenarios {
+  thread = "--uid 1000"
+  file = "--file-permitted net_raw,cap_41 --file-effective"
+  stdout = """
+    exec fails with EPERM, and the thread keeps the sets that it had.
+    The file's effective flag is set, so it needs all of its permitted set. These are outside the
+    bounding set, and aren't inheritable in both the thread and the file:
+      cap_41
+
+    warning: Linux ignores a file's capabilities that it doesn't know, so the exec runs on a kernel that
+    knows none of these. To predict that, take them out of --file-permitted.
+
+    """
+  with_tool(() => {
+    expect run_command("predict {thread} {file}") == CommandResult { exit_code: 1, stdout }
+  })
+}
+
+test "a warning about the bounding set comes between the sets and their reasons" with scenarios {
+  thread = "--uid 1000 --inheritable CAP_BPF --bounding 0000017fffffffff"
+  file = "--file-inheritable cap_39 --file-effective"
+  stdout = """
+    permitted    0x0000008000000000
+    effective    0x0000008000000000
+    inheritable  0x0000008000000000
+    bounding     0x0000017fffffffff
+    ambient      0x0000000000000000
+
+    warning: the bounding set doesn't limit the thread's inheritable set, so these are permitted in
+    spite of it: bpf
+
+    user ids: neither the real nor the new effective user is root
+
+    permitted
+      + inheritable in both the thread and the file
+          bpf
+      - nothing grants it
+          all others
+
+    effective
+      + permitted, and the file's effective flag is set
+          bpf
+      - not in the new permitted set
+          all others
+
+    inheritable
+      + held before, and exec leaves this set alone
+          bpf
+      - not held before, and exec never adds to this set
+          all others
+
+    bounding
+      - not held before, and exec never adds to this set
+          bpf
+      + held before, and exec leaves this set alone
+          all others
+
+    ambient
+      - not held before, and exec never adds to this set
+          all
+
+    """
+  with_tool(() => {
+    expect run_command("predict {thread} {file}") == CommandResult { stdout }
+  })
+}
+
+test "a warning about ambient comes between the sets and their reasons" with scenarios {
+  thread = "--uid 1000 --permitted kill --inheritable kill --ambient kill"
+  file = "--setgid --nosuid"
+  stdout = """
+    permitted    0x0000000000000000
+    effective    0x0000000000000000
+    inheritable  0x0000000000000020
+    bounding     0x000001ffffffffff
+    ambient      0x0000000000000000
+
+    warning: on a nosuid mount, Linux keeps the ambient set, and these stay permitted and effective:
+    kill
+
+    user ids: neither the real nor the new effective user is root
+
+    permitted
+      - inheritable in the thread, but not in the file
+          kill
+      - nothing grants it
+          all others
+
+    effective
+      - not in the new permitted set
+          all
+
+    inheritable
+      + held before, and exec leaves this set alone
+          kill
+      - not held before, and exec never adds to this set
+          all others
+
+    bounding
+      + held before, and exec leaves this set alone
+          all
+
+    ambient
+      - cleared, since the file is setgid
+          kill
+      - not held before, and exec never adds to this set
+          all others
+
+    """
+  with_tool(() => {
+    expect run_command("predict {thread} {file}") == CommandResult { stdout }
   })
 }
 
