@@ -3,24 +3,15 @@
 import cli
 import system
 import ./names { BadList, CapabilityList, SecureBits }
+import ./options { secure_bits_options, set_options }
 
 // What std/cli calls the operand of `drop` and `raise`.
 const set_operand = "SET"
 
-const set_options: List<Text> = [
-  "--permitted",
-  "--effective",
-  "--inheritable",
-  "--bounding",
-  "--ambient",
-  "--file-permitted",
-  "--file-inheritable",
-]
-
 // Returns none if the error isn't about a list.
 pub fn describe(stop: cli.Error, words: [Str]) -> LogLine? {
   (name, value) = try refused_value(stop, words)
-  if name == "--secure-bits" {
+  if secure_bits_options.has(name) {
     _ = names.read_secure_bits(value) catch bad { return message(name, bad, SecureBits.misfit) }
   } else if name == set_operand or set_options.has(name) {
     _ = names.read_capabilities(value) catch bad {

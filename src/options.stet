@@ -1,9 +1,10 @@
-// The command line.
+// The options of the command line, and of a launch's steps.
 import cli
 import ./bench
 import ./capabilities { is_subset }
 import ./exec { File, Sets, Thread, root }
 import ./names { CapabilityList, SecureBits, User }
+import ./option_names
 
 // Predicts the capabilities that a Linux thread holds after exec.
 pub type Command =
@@ -102,3 +103,32 @@ pub data BenchOptions {
 }
 
 pub BenchOptions is cli.Cli
+
+// A step is read like a command line, so that its options are written just as predict's are.
+// list_errors.stet has to know each step whose operand is a set.
+pub type WrittenStep =
+  | exec(FileOptions)
+  | user(id: User)
+  | drop(set: CapabilityList)
+  | caps(CapsOptions)
+  | raise(set: CapabilityList)
+  | keep_caps
+  | no_new_privs
+
+pub WrittenStep is cli.Cli
+
+pub data CapsOptions {
+  permitted: CapabilityList?,
+  effective: CapabilityList?,
+  inheritable: CapabilityList?,
+}
+
+pub CapsOptions is cli.Cli
+
+// These are worked out from the declarations above as the program is built, so a new option only
+// has to be declared.
+pub const step_flags = option_names.holding<WrittenStep, Bool>()
+pub const secure_bits_options = option_names.holding<Command, SecureBits>()
+
+pub const set_options = option_names.holding<Command, CapabilityList>()
+  .union(option_names.holding<WrittenStep, CapabilityList>())

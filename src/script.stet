@@ -3,31 +3,7 @@ import cli
 import system
 import ./launch { NewSets, Step }
 import ./list_errors
-import ./names { CapabilityList, User }
-import ./options { FileOptions }
-
-// A step is read like a command line, so that its options are written just as predict's are.
-type WrittenStep =
-  | exec(FileOptions)
-  | user(id: User)
-  | drop(set: CapabilityList)
-  | caps(CapsOptions)
-  | raise(set: CapabilityList)
-  | keep_caps
-  | no_new_privs
-
-WrittenStep is cli.Cli
-
-data CapsOptions {
-  permitted: CapabilityList?,
-  effective: CapabilityList?,
-  inheritable: CapabilityList?,
-}
-
-CapsOptions is cli.Cli
-
-// The options that take no value, and so may be repeated.
-const flags: List<Text> = ["--file-effective", "--setgid", "--nosuid"]
+import ./options { WrittenStep, step_flags }
 
 pub data Malformed { line_number: Int, problem: LogLine }
 
@@ -50,15 +26,15 @@ pub fn read_line(number: Int, bytes: [u8]) -> Line? {
     fail Malformed { line_number: number, problem: "{system.unquoted_line(name)} was given twice" }
   }
 
-  Line { number, step: written.step() }
+  Line { number, step: step_of(written) }
 }
 
-// cli.parse would let the last value win.
+// cli.parse would let the last value win. A flag has no value, so it may be repeated.
 fn repeated_option(words: [Str]) -> Text? {
   var seen = Set<Text>()
   for word in words {
     name = word.cut('=').0
-    if not name.starts_with("--") or flags.has(name) { continue }
+    if not name.starts_with("--") or step_flags.has(name) { continue }
     if seen.has(name) { return name }
     seen.add(name)
   }
@@ -66,8 +42,8 @@ fn repeated_option(words: [Str]) -> Text? {
   none
 }
 
-fn WrittenStep.step(self) -> Step {
-  match self {
+fn step_of(written: WrittenStep) -> Step {
+  match written {
     :exec(given) => :exec(given.file())
     :user(user) => :user(user.id)
     :drop(set) => :drop(set.mask)
