@@ -10,9 +10,6 @@ pub const root: UserId = 0
 // checker may pass it.
 pub spec fn is_valid_user(id: UserId) -> Bool { id != 0xffff_ffff }
 
-// SECBIT_NOROOT, the only secure-bit that changes what an exec grants.
-pub const noroot: u32 = 1
-
 pub type SetName = permitted | effective | inheritable | bounding | ambient
 
 pub data Sets {

@@ -3,15 +3,10 @@ import ./capabilities { Capability, Mask, has }
 import ./exec { Exec, File, Sets, Thread, UserId, is_valid_user, root }
 import ./packed
 import ./reference
+import ./secure_bits { SecureBit }
 
 const cap_setuid: Capability = 7
 const cap_setpcap: Capability = 8
-
-// The secure-bits that a step reads.
-const no_setuid_fixup: u32 = 1 << 2
-const keep_caps: u32 = 1 << 4
-const keep_caps_locked: u32 = 1 << 5
-const no_cap_ambient_raise: u32 = 1 << 6
 
 // A set that's none stays as it is.
 pub data NewSets { permitted: Mask? = none, effective: Mask? = none, inheritable: Mask? = none }
@@ -50,6 +45,8 @@ pub table Cause           | reason: Str {
 // The capabilities are those that break the rule, if it's a rule about each of them.
 pub data Fault { cause: Cause, capabilities: Mask = 0 }
 
+fn has_secure_bit(thread: Thread, bit: SecureBit) -> Bool { thread.secure_bits & bit.mask != 0 }
+
 fn fault_if(is_broken: Bool, cause: Cause) -> List<Fault> {
   if is_broken { [Fault { cause }] } else { [] }
 }
@@ -73,8 +70,8 @@ pub fn faults(thread: Thread, step: Step) -> List<Fault> {
     :drop(_) => fault_if(not has(sets.effective, cap_setpcap), :needs_setpcap)
     :caps(given) => caps_faults(sets, given.applied_to(sets))
     :raise(raised) => fault_of(raised & ~(sets.permitted & sets.inheritable), :ambient_unheld)
-      + fault_if(thread.secure_bits & no_cap_ambient_raise != 0, :raising_is_off)
-    :keep_caps => fault_if(thread.secure_bits & keep_caps_locked != 0, :keep_caps_is_locked)
+      + fault_if(has_secure_bit(thread, :no_cap_ambient_raise), :raising_is_off)
+    :keep_caps => fault_if(has_secure_bit(thread, :keep_caps_locked), :keep_caps_is_locked)
     :no_new_privs => []
   }
 }
@@ -104,12 +101,12 @@ fn caps_faults(before: Sets, after: Sets) -> List<Fault> {
 
 fn sets_as_user(thread: Thread, id: UserId) -> Sets {
   var sets = thread.sets
-  if thread.secure_bits & no_setuid_fixup != 0 { return sets }
+  if has_secure_bit(thread, :no_setuid_fixup) { return sets }
 
   was_effective_root = thread.effective_user == root
   if (thread.real_user == root or was_effective_root) and id != root {
     sets.ambient = 0
-    if thread.secure_bits & keep_caps == 0 {
+    if not has_secure_bit(thread, :keep_caps) {
       sets.permitted = 0
       sets.effective = 0
     }
@@ -127,7 +124,7 @@ fn after_exec(exec: Exec) -> Thread? {
     ..exec.thread,
     sets,
     effective_user: reference.effective_user_after(exec),
-    secure_bits: exec.thread.secure_bits & ~keep_caps,
+    secure_bits: exec.thread.secure_bits & ~SecureBit.keep_caps.mask,
   }
 }
 
@@ -147,7 +144,7 @@ pub fn after_step(thread: Thread, step: Step) -> Thread? {
     :drop(dropped) => Thread { ..thread, sets: Sets { ..sets, bounding: sets.bounding & ~dropped } }
     :caps(given) => Thread { ..thread, sets: given.applied_to(sets) }
     :raise(raised) => Thread { ..thread, sets: Sets { ..sets, ambient: sets.ambient | raised } }
-    :keep_caps => Thread { ..thread, secure_bits: thread.secure_bits | keep_caps }
+    :keep_caps => Thread { ..thread, secure_bits: thread.secure_bits | SecureBit.keep_caps.mask }
     :no_new_privs => Thread { ..thread, no_new_privs: true }
   }
 }

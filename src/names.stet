@@ -1,20 +1,15 @@
 // Capabilities, secure-bits and users as people write them.
 import ./capabilities { Capability, Mask, has, only }
 import ./exec { UserId }
+import ./secure_bits { SecureBit }
 
-// Both lists are in the order of their bits, as in <linux/capability.h> and <linux/securebits.h>.
+// These are in the order of their bits, as in <linux/capability.h>.
 const capability_names: List<Text> = """
   chown dac_override dac_read_search fowner fsetid kill setgid setuid setpcap linux_immutable
   net_bind_service net_broadcast net_admin net_raw ipc_lock ipc_owner sys_module sys_rawio
   sys_chroot sys_ptrace sys_pacct sys_admin sys_boot sys_nice sys_resource sys_time sys_tty_config
   mknod lease audit_write audit_control setfcap mac_override mac_admin syslog wake_alarm
   block_suspend audit_read perfmon bpf checkpoint_restore
-  """.words()
-  .map(word => "{word}")
-
-const secure_bit_names: List<Text> = """
-  noroot noroot_locked no_setuid_fixup no_setuid_fixup_locked keep_caps keep_caps_locked
-  no_cap_ambient_raise no_cap_ambient_raise_locked
   """.words()
   .map(word => "{word}")
 
@@ -138,9 +133,9 @@ pub fn read_secure_bits(text: Str) -> SecureBits {
 
   var bits: u32 = 0
   for item in text.split(',') {
-    bit = secure_bit_names.find(item.lower_ascii().trim_prefix("secbit_"))
+    bit = SecureBit.from_name(item.lower_ascii().trim_prefix("secbit_"))
       else fail BadList.unreadable(item)
-    bits |= u32(1) << bit
+    bits |= bit.mask
   }
 
   SecureBits { bits }

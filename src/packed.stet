@@ -1,8 +1,9 @@
 // The packed version, which decides all 64 capabilities at once.
 import parallel
 import ./capabilities { Mask, same_members_are_equal }
-import ./exec { Exec, Outcome, Sets, noroot, root }
+import ./exec { Exec, Outcome, Sets, root }
 import ./reference
+import ./secure_bits { SecureBit }
 
 // Conditions are joined with & and |, and become masks, since a mixed batch would mispredict
 // branches.
@@ -23,7 +24,7 @@ pub inline fn predict(exec: Exec) -> Outcome {
 
   changes_user = file.is_setuid & file_counts & (not thread.no_new_privs)
   becomes_root = (if changes_user { file.owner } else { thread.effective_user }) == root
-  gets_all = (thread.secure_bits & noroot == 0)
+  gets_all = (thread.secure_bits & SecureBit.noroot.mask == 0)
     & ((thread.real_user == root) | (becomes_root & (not (file.has_capabilities & file_counts))))
 
   ambient = before.ambient & ~all_if(file.has_capabilities | file.is_setuid | file.is_setgid)

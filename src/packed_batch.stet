@@ -5,8 +5,9 @@ part packed_batch_proof
 
 import masks
 import ./capabilities { Mask, has, only, same_members_are_equal }
-import ./exec { Exec, Outcome, Sets, noroot, root }
+import ./exec { Exec, Outcome, Sets, root }
 import ./reference
+import ./secure_bits { SecureBit }
 
 const block_size = 64
 
@@ -66,7 +67,7 @@ inline fn Block.put(edit self, lane: Lane, exec: Exec) {
   @file_inheritable[lane] = if file_counts { file.inheritable } else { 0 }
   @real_user_is_root = with_flag(@real_user_is_root, lane, thread.real_user == root)
   @effective_user_is_root = with_flag(@effective_user_is_root, lane, thread.effective_user == root)
-  @has_noroot = with_flag(@has_noroot, lane, thread.secure_bits & noroot != 0)
+  @has_noroot = with_flag(@has_noroot, lane, thread.secure_bits & SecureBit.noroot.mask != 0)
   @no_new_privs = with_flag(@no_new_privs, lane, thread.no_new_privs)
   @has_capabilities = with_flag(@has_capabilities, lane, file.has_capabilities & file_counts)
   @is_effective = with_flag(@is_effective, lane, file.is_effective & file_counts)

@@ -4,7 +4,8 @@ part reference_lanes
 
 import masks
 import ./capabilities { Capability, Mask, has, only, same_members_are_equal }
-import ./exec { Exec, Outcome, SetName, Sets, UserId, noroot, root }
+import ./exec { Exec, Outcome, SetName, Sets, UserId, root }
+import ./secure_bits { SecureBit }
 
 // Why a capability is in a set after exec, or isn't.
 pub table Rule            | is_held: Bool | reason: Str {
@@ -58,7 +59,7 @@ pub inline fn root_rule(exec: Exec) -> RootRule {
   new_user = acting_user(exec)
   is_real_root = exec.thread.real_user == root
   if not is_real_root and new_user != root { return :not_root }
-  if exec.thread.secure_bits & noroot != 0 { return :disabled }
+  if exec.thread.secure_bits & SecureBit.noroot.mask != 0 { return :disabled }
   capabilities_count = exec.file.has_capabilities & (not exec.file.is_nosuid)
   if not is_real_root and capabilities_count { return :file_decides }
   if new_user == root { :effective_root } else { :real_root }
