@@ -1,10 +1,10 @@
 // The text that `launch` prints.
 import ./exec { Exec, SetName, Sets, Thread }
 import ./launch { Fault }
-import ./names
 import ./packed
 import ./report
 import ./script { Line }
+import ./set_text
 
 // The output is for standard output, and the messages are for standard error.
 pub data Transcript { output: Text = "", messages: List<Text> = [], has_failed: Bool = false }
@@ -49,8 +49,13 @@ fn describe_changes(before: Sets, after: Sets) -> Text {
   for name in SetName.all {
     lost = before.get(name) & ~after.get(name)
     gained = after.get(name) & ~before.get(name)
-    if lost != 0 { text.add("  {name.name} loses {names.short_list(lost)}\n") }
-    if gained != 0 { text.add("  {name.name} gains {names.short_list(gained)}\n") }
+    if lost != 0 {
+      text.add("  {name.name} loses {set_text.short_list(lost)}\n")
+    }
+
+    if gained != 0 {
+      text.add("  {name.name} gains {set_text.short_list(gained)}\n")
+    }
   }
 
   text
@@ -58,5 +63,5 @@ fn describe_changes(before: Sets, after: Sets) -> Text {
 
 fn describe_fault(fault: Fault) -> Text {
   if fault.capabilities == 0 { return fault.cause.reason }
-  "{fault.cause.reason}: {names.list(fault.capabilities).join(", ")}"
+  "{fault.cause.reason}: {set_text.spelled_out(fault.capabilities)}"
 }

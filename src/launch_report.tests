@@ -142,7 +142,7 @@ fn Model.named_sets(self) -> List<(Text, Bits)> {
 }
 
 fn change_line(name: Str, verb: Str, bits: Bits) -> Text {
-  if bits.is_empty() { "" } else { "  {name} {verb} {names.short_list(mask_of(bits))}\n" }
+  if bits.is_empty() { "" } else { "  {name} {verb} {set_text.short_list(mask_of(bits))}\n" }
 }
 
 fn model_output(start: Model, lines: [Line]) -> Text {

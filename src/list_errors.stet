@@ -2,8 +2,8 @@
 // this finds the list among the words that it refused, and reads it again.
 import cli
 import system
-import ./names { BadList, CapabilityList, SecureBits }
 import ./options { secure_bits_options, set_options }
+import ./values { BadList, CapabilityList, SecureBits }
 
 // What std/cli calls the operand of `drop` and `raise`.
 const set_operand = "SET"
@@ -12,9 +12,9 @@ const set_operand = "SET"
 pub fn describe(stop: cli.Error, words: [Str]) -> LogLine? {
   (name, value) = try refused_value(stop, words)
   if secure_bits_options.has(name) {
-    _ = names.read_secure_bits(value) catch bad { return message(name, bad, SecureBits.misfit) }
+    _ = values.read_secure_bits(value) catch bad { return message(name, bad, SecureBits.misfit) }
   } else if name == set_operand or set_options.has(name) {
-    _ = names.read_capabilities(value) catch bad {
+    _ = values.read_capabilities(value) catch bad {
       return message(name, bad, CapabilityList.misfit)
     }
   }

@@ -3,8 +3,9 @@ import cli
 import ./bench
 import ./capabilities { is_subset }
 import ./exec { File, Sets, Thread, root }
-import ./names { CapabilityList, SecureBits, User }
+import ./names
 import ./option_names
+import ./values { CapabilityList, SecureBits, User }
 
 // Predicts the capabilities that a Linux thread holds after exec.
 pub type Command =

@@ -5,6 +5,7 @@ import ./exec { Exec, Outcome, SetName, Sets }
 import ./linux
 import ./names { all_named }
 import ./reference { Rule }
+import ./set_text
 
 const line_width = 100
 const names_indent = "      "
@@ -39,7 +40,7 @@ pub fn warnings(exec: Exec, outcome: Outcome) -> List<Text> {
   if unbounded != 0 {
     found.push(
       "the bounding set doesn't limit the thread's inheritable set, so these are permitted in "
-        + "spite of it: {names.list(unbounded).join(", ")}"
+        + "spite of it: {set_text.spelled_out(unbounded)}"
     )
   }
 
@@ -47,10 +48,10 @@ pub fn warnings(exec: Exec, outcome: Outcome) -> List<Text> {
     found.push(match difference {
       :may_keep_ambient if exec.file.is_nosuid =>
         "on a nosuid mount, Linux keeps the ambient set, and these stay permitted and effective: "
-          + names.list(exec.thread.sets.ambient).join(", ")
+          + set_text.spelled_out(exec.thread.sets.ambient)
       :may_keep_ambient =>
         "if the setuid or setgid bit changes no id, Linux keeps the ambient set, and these stay "
-          + "permitted and effective: {names.list(exec.thread.sets.ambient).join(", ")}"
+          + "permitted and effective: {set_text.spelled_out(exec.thread.sets.ambient)}"
       :ignores_unnamed_bits =>
         "Linux ignores a file's capabilities that it doesn't know, so the exec runs on a kernel "
           + "that knows none of these. To predict that, take them out of --file-permitted."
@@ -110,7 +111,7 @@ pub fn describe_refusal(exec: Exec, missing: Mask) -> Text {
     exec fails with EPERM, and the thread keeps the sets that it had.
     The file's effective flag is set, so it needs all of its permitted set. These are outside the
     bounding set, and aren't inheritable in both the thread and the file:
-    {wrapped(names.list(missing).join(", "), "  ")}
+    {wrapped(set_text.spelled_out(missing), "  ")}
     """
 
   refusal + describe_warnings(exec, :refused(missing))

@@ -1,7 +1,7 @@
 import ./exec { File, Thread }
 import ./helpers { mixed_execs }
-import ./names { CapabilityList }
 import ./packed
+import ./values { CapabilityList }
 
 // A rule's line in a report, and the capabilities that are listed under it.
 data Listed { line: Text, mask: Mask }

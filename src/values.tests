@@ -65,11 +65,11 @@ test "every capability is read and printed by the kernel's name" {
     expect mask_of(name) == mask
     expect mask_of("CAP_{name.upper_ascii()}") == mask
     expect mask_of("cap_{number}") == mask
-    expect list(mask) == [name]
+    expect names.list(mask) == [name]
   }
 
-  expect list(all_named) == kernel_capabilities.map(((name, _)) => name)
-  expect list(u64(1) << 41) == ["cap_41"]
+  expect names.list(all_named) == kernel_capabilities.map(((name, _)) => name)
+  expect names.list(u64(1) << 41) == ["cap_41"]
 }
 
 test "every secure-bit is read by the kernel's name" {
@@ -98,6 +98,7 @@ test "a list is read from left to right" {
 
 test "a mask reads back from its names and from its hex" (mask: Mask) {
   expect mask_of("{CapabilityList { mask }}") == mask
+  expect mask == 0 or mask_of(names.list(mask).join(",")) == mask
   expect mask_of("0x{mask.hex(1)}") == mask
   expect mask_of(mask.hex(16)) == mask
 }
@@ -124,17 +125,4 @@ test "secure-bits are never taken for other bits, however the number is written"
   expect bits_of("0x{bits.hex(1)}") == bits and bits_of("0x{zeros}{bits.hex(1)}") == bits
   expect bits_of("{zeros}{Int(bits).to_radix(8, 1)}") is none
   expect bits_of("{zeros}{bits}") is none
-}
-
-test "a short list starts with all only if over 20 of its capabilities have names" {
-  expect short_list(0x2021 | only(41)) == "chown,kill,net_raw,cap_41"
-  expect short_list(all_named) == "all"
-  expect short_list((all_named & ~0x21) | only(41) | only(63)) == "all,-chown,-kill,cap_41,cap_63"
-  expect short_list(0x0f_ffff | ~all_named).starts_with("chown,dac_override,")
-  expect short_list(0x1f_ffff).starts_with("all,-sys_admin,-sys_boot,")
-}
-
-test "a short list reads back as the same set" (mask: Mask) {
-  set = each(mask, ~mask)
-  expect set == 0 or CapabilityList.read(short_list(set)) == CapabilityList { mask: set }
 }
