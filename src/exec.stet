@@ -6,7 +6,7 @@ pub type UserId = u32
 
 pub const root: UserId = 0
 
-// The largest id is -1, which Linux keeps for "no user". The command refuses it, but a policy
+// The largest id is -1, which Linux keeps for "no user". The command rejects it, but a policy
 // checker may pass it.
 pub spec fn is_valid_user(id: UserId) -> Bool { id != 0xffff_ffff }
 

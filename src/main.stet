@@ -6,11 +6,11 @@ import io
 import ./bench
 import ./exec { Exec, Thread, is_valid_user }
 import ./launch_report
-import ./list_errors
 import ./options { Command }
 import ./packed
 import ./report
 import ./script { Line, Malformed }
+import ./value_errors
 
 const exit_refused: u8 = 1
 const exit_bad_input: u8 = 2
@@ -81,7 +81,7 @@ fn launch(start: Thread) -> u8 {
 
 fn help_or_usage_error(stop: cli.Error) -> u8 {
   arguments = Env.args()
-  if list_errors.describe(stop, arguments.map(argument => Str(argument))) is some(problem) {
+  if value_errors.describe(stop, arguments.map(argument => Str(argument))) is some(problem) {
     return cli.report(cli.invalid("execcaps", problem))
   }
 

@@ -106,7 +106,7 @@ pub data BenchOptions {
 pub BenchOptions is cli.Cli
 
 // A step is read like a command line, so that its options are written just as predict's are.
-// list_errors.stet has to know each step whose operand is a set.
+// value_errors.stet has to know each step whose operand is a set.
 pub type WrittenStep =
   | exec(FileOptions)
   | user(id: User)

@@ -2,8 +2,8 @@
 import cli
 import system
 import ./launch { NewSets, Step }
-import ./list_errors
 import ./options { WrittenStep, step_flags }
+import ./value_errors
 
 pub data Malformed { line_number: Int, problem: LogLine }
 
@@ -19,7 +19,7 @@ pub fn read_line(number: Int, bytes: [u8]) -> Line? {
       fail Malformed { line_number: number, problem: "a step can't ask for help" }
     }
 
-    fail Malformed { line_number: number, problem: list_errors.describe(e, words) else "{e}" }
+    fail Malformed { line_number: number, problem: value_errors.describe(e, words) else "{e}" }
   }
 
   if repeated_option(words) is some(name) {

@@ -49,7 +49,7 @@ fn expect_malformed(bytes: [u8], message: Str) {
   panic("the line was accepted")
 }
 
-test "a malformed line is refused, with its number and the problem" {
+test "a malformed line is rejected, with its number and the problem" {
   (text, message) = each(
     ("run", "unknown command"),
     ("EXEC", "unknown command"),

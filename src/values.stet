@@ -5,8 +5,9 @@ import ./names { all_named }
 import ./secure_bits { SecureBit }
 import ./set_text
 
-// Why a list is refused. Each case has the first item that's at fault, as it was typed.
-pub type BadList = unreadable(Text) | leading_minus(Text) | octal(Text)
+// Why a set or the secure-bits are rejected. Each case has what's at fault, as it was typed: a lone
+// number, or a list's first bad item.
+pub type BadValue = unreadable(Text) | leading_minus(Text) | octal(Text)
 
 // Reads one item of a list, in lower case.
 fn read_item(item: Str) -> Mask? {
@@ -15,7 +16,7 @@ fn read_item(item: Str) -> Mask? {
   if item.strip_prefix("0x") is some(digits) { return read_hex(digits) }
 
   // /proc/PID/status prints 16 digits with no 0x. Any shorter number could be a mask or a
-  // capability's number, so it's refused.
+  // capability's number, so it's rejected.
   if item.size == 16 and read_hex(item) is some(mask) { return mask }
   if item.strip_prefix("cap_") is some(rest) and rest.parse_digits(10) is some(number) {
     return only(try Capability.of(number))
@@ -52,11 +53,11 @@ pub CapabilityList is FromText {
 
 pub fn read_capabilities(text: Str) -> CapabilityList {
   // With nothing before it, a minus could take from the option's default or from the empty set.
-  if text.starts_with("-") { fail BadList.leading_minus(text.cut(',').0) }
+  if text.starts_with("-") { fail BadValue.leading_minus(text.cut(',').0) }
 
   var mask: Mask = 0
   for item in text.split(',') {
-    members = read_item(item.trim_prefix("-").lower_ascii()) else fail BadList.unreadable(item)
+    members = read_item(item.trim_prefix("-").lower_ascii()) else fail BadValue.unreadable(item)
     mask = if item.starts_with("-") { mask & ~members } else { mask | members }
   }
 
@@ -84,19 +85,19 @@ pub SecureBits is FromText {
 }
 
 pub fn read_secure_bits(text: Str) -> SecureBits {
-  if may_be_octal(text) { fail BadList.octal(text) }
+  if may_be_octal(text) { fail BadValue.octal(text) }
 
   lower = text.lower_ascii()
   if lower == "none" { return SecureBits { bits: 0 } }
   number = if lower.strip_prefix("0x") is some(digits) { read_hex(digits) } else { lower.to_u64() }
   if number is some(value) {
-    return SecureBits { bits: u32.of(value) else fail BadList.unreadable(text) }
+    return SecureBits { bits: u32.of(value) else fail BadValue.unreadable(text) }
   }
 
   var bits: u32 = 0
   for item in text.split(',') {
     bit = SecureBit.from_name(item.lower_ascii().trim_prefix("secbit_"))
-      else fail BadList.unreadable(item)
+      else fail BadValue.unreadable(item)
     bits |= bit.mask
   }
 

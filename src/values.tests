@@ -103,7 +103,7 @@ test "a mask reads back from its names and from its hex" (mask: Mask) {
   expect mask_of(mask.hex(16)) == mask
 }
 
-test "what isn't clearly a set is refused" {
+test "what isn't clearly a set is rejected" {
   expect mask_of(each("", ",", "chown,", "-", "--chown", "chwon", "cap_", "cap_all", "é")) is none
   expect mask_of(each("13", "3000", "0x", "0xg", "0x+1", "0x10000000000000000", "cap_64")) is none
   expect mask_of(each("-chown", "-0x1", "-chown,-kill", "-chown,chown", "kill,--chown")) is none

@@ -1,16 +1,16 @@
-// Says what's wrong with a list of capabilities or secure-bits. std/cli never quotes a value, so
-// this finds the list among the words that it refused, and reads it again.
+// Says what's wrong with a set or the secure-bits. std/cli never quotes a value, so this finds the
+// value among the words that it rejected, and reads it again.
 import cli
 import system
 import ./options { secure_bits_options, set_options }
-import ./values { BadList, CapabilityList, SecureBits }
+import ./values { BadValue, CapabilityList, SecureBits }
 
 // What std/cli calls the operand of `drop` and `raise`.
 const set_operand = "SET"
 
-// Returns none if the error isn't about a list.
+// Returns none if the error is about anything else.
 pub fn describe(stop: cli.Error, words: [Str]) -> LogLine? {
-  (name, value) = try refused_value(stop, words)
+  (name, value) = try rejected_value(stop, words)
   if secure_bits_options.has(name) {
     _ = values.read_secure_bits(value) catch bad { return message(name, bad, SecureBits.misfit) }
   } else if name == set_operand or set_options.has(name) {
@@ -23,7 +23,7 @@ pub fn describe(stop: cli.Error, words: [Str]) -> LogLine? {
 }
 
 // Returns the name of the option or operand that's at fault, and what was typed for it.
-fn refused_value(stop: cli.Error, words: [Str]) -> (Text, Text)? {
+fn rejected_value(stop: cli.Error, words: [Str]) -> (Text, Text)? {
   name = stop.name.unquoted()
   match stop.reason {
     :invalid => {
@@ -47,7 +47,7 @@ fn refused_value(stop: cli.Error, words: [Str]) -> (Text, Text)? {
 // A word with two is more likely an option, after a list that was left out.
 fn has_one_minus(word: Str) -> Bool { word.starts_with("-") and not word.starts_with("--") }
 
-fn message(name: Str, bad: BadList, misfit: Str) -> LogLine {
+fn message(name: Str, bad: BadValue, misfit: Str) -> LogLine {
   place = system.unquoted_line(name)
   rule = system.unquoted_line(misfit)
   match bad {
