@@ -16,7 +16,7 @@ const exit_refused: u8 = 1
 const exit_bad_input: u8 = 2
 const exit_output_lost: u8 = 3
 
-// Nothing is predicted for a user who can't exist.
+// NOTES.md's rule 11: nothing is predicted for a user who can't exist.
 claim before predict(exec) {
   exec.thread.has_valid_users() and is_valid_user(exec.file.owner)
 }
@@ -50,7 +50,7 @@ fn read_lines() -> List<Line> {
 
 // Every line is read first, since a malformed one anywhere means no output.
 fn launch(start: Thread) -> u8 {
-  // A launch that exits with 0 or 1 has written every message that it had.
+  // NOTES.md's rule 12: a launch that exits with 0 or 1 has written every message that it had.
   claim if succeeds and result <= 1 {
     any launch_report.describe_launch(_, _) returned transcript {
       every message in transcript.messages {
