@@ -45,6 +45,9 @@ pub table Cause           | reason: Str {
 // The capabilities are those that break the rule, if it's a rule about each of them.
 pub data Fault { cause: Cause, capabilities: Mask = 0 }
 
+// A step that fails has every reason that it does.
+pub type StepResult = done(Thread) | failed(List<Fault>)
+
 fn has_secure_bit(thread: Thread, bit: SecureBit) -> Bool { thread.secure_bits & bit.mask != 0 }
 
 fn fault_if(is_broken: Bool, cause: Cause) -> List<Fault> {
@@ -55,48 +58,17 @@ fn fault_of(capabilities: Mask, cause: Cause) -> List<Fault> {
   if capabilities != 0 { [Fault { cause, capabilities }] } else { [] }
 }
 
-// Returns every reason that the step fails, so none if it succeeds.
-pub fn faults(thread: Thread, step: Step) -> List<Fault> {
-  sets = thread.sets
-  match step {
-    :exec(file) => match packed.predict(Exec { thread, file }) {
-      :runs(_) => []
-      :refused(missing) => fault_of(missing, :file_lacks)
-    }
-    :user(id) => {
-      is_own = id == thread.real_user or id == thread.effective_user
-      fault_if(not is_own and not has(sets.effective, cap_setuid), :needs_setuid)
-    }
-    :drop(_) => fault_if(not has(sets.effective, cap_setpcap), :needs_setpcap)
-    :caps(given) => caps_faults(sets, given.applied_to(sets))
-    :raise(raised) => fault_of(raised & ~(sets.permitted & sets.inheritable), :ambient_unheld)
-      + fault_if(has_secure_bit(thread, :no_cap_ambient_raise), :raising_is_off)
-    :keep_caps => fault_if(has_secure_bit(thread, :keep_caps_locked), :keep_caps_is_locked)
-    :no_new_privs => []
+fn run_exec(thread: Thread, file: File) -> StepResult {
+  exec = Exec { thread, file }
+  match packed.predict(exec) {
+    :refused(missing) => :failed([Fault { cause: :file_lacks, capabilities: missing }])
+    :runs(sets) => :done(Thread {
+      ..thread,
+      sets,
+      effective_user: reference.effective_user_after(exec),
+      secure_bits: thread.secure_bits & ~SecureBit.keep_caps.mask,
+    })
   }
-}
-
-fn NewSets.applied_to(self, before: Sets) -> Sets {
-  permitted = @permitted else before.permitted
-  inheritable = @inheritable else before.inheritable
-
-  Sets {
-    permitted,
-    effective: @effective else before.effective,
-    inheritable,
-    bounding: before.bounding,
-    ambient: before.ambient & permitted & inheritable,
-  }
-}
-
-fn caps_faults(before: Sets, after: Sets) -> List<Fault> {
-  gained = after.inheritable & ~before.inheritable
-  unpermitted = if has(before.effective, cap_setpcap) { 0 } else { gained & ~before.permitted }
-
-  fault_of(after.permitted & ~before.permitted, :permitted_grows)
-    + fault_of(after.effective & ~after.permitted, :effective_unpermitted)
-    + fault_of(gained & ~before.bounding, :inheritable_unbounded)
-    + fault_of(unpermitted, :inheritable_unpermitted)
 }
 
 fn sets_as_user(thread: Thread, id: UserId) -> Sets {
@@ -117,50 +89,102 @@ fn sets_as_user(thread: Thread, id: UserId) -> Sets {
   sets
 }
 
-fn after_exec(exec: Exec) -> Thread? {
-  :runs(sets) = packed.predict(exec) else return none
-
-  Thread {
-    ..exec.thread,
-    sets,
-    effective_user: reference.effective_user_after(exec),
-    secure_bits: exec.thread.secure_bits & ~SecureBit.keep_caps.mask,
+fn change_user(thread: Thread, id: UserId) -> StepResult {
+  is_own = id == thread.real_user or id == thread.effective_user
+  if not is_own and not has(thread.sets.effective, cap_setuid) {
+    return :failed([Fault { cause: :needs_setuid }])
   }
+
+  :done(Thread { ..thread, sets: sets_as_user(thread, id), real_user: id, effective_user: id })
 }
 
-// Returns none if the step fails.
-pub fn after_step(thread: Thread, step: Step) -> Thread? {
-  if not faults(thread, step).is_empty() { return none }
-
+fn drop_from_bounding(thread: Thread, dropped: Mask) -> StepResult {
   sets = thread.sets
-  match step {
-    :exec(file) => after_exec(Exec { thread, file })
-    :user(id) => Thread {
-      ..thread,
-      sets: sets_as_user(thread, id),
-      real_user: id,
-      effective_user: id,
-    }
-    :drop(dropped) => Thread { ..thread, sets: Sets { ..sets, bounding: sets.bounding & ~dropped } }
-    :caps(given) => Thread { ..thread, sets: given.applied_to(sets) }
-    :raise(raised) => Thread { ..thread, sets: Sets { ..sets, ambient: sets.ambient | raised } }
-    :keep_caps => Thread { ..thread, secure_bits: thread.secure_bits | SecureBit.keep_caps.mask }
-    :no_new_privs => Thread { ..thread, no_new_privs: true }
+  if not has(sets.effective, cap_setpcap) { return :failed([Fault { cause: :needs_setpcap }]) }
+
+  :done(Thread { ..thread, sets: Sets { ..sets, bounding: sets.bounding & ~dropped } })
+}
+
+fn NewSets.applied_to(self, before: Sets) -> Sets {
+  permitted = @permitted else before.permitted
+  inheritable = @inheritable else before.inheritable
+
+  Sets {
+    permitted,
+    effective: @effective else before.effective,
+    inheritable,
+    bounding: before.bounding,
+    ambient: before.ambient & permitted & inheritable,
   }
 }
 
-// Returns the thread at the start, and then after each step, up to the first that fails.
-pub fn follow(start: Thread, steps: [Step]) -> List<Thread> {
-  claim 1 <= result.size <= steps.size + 1 and result[0] == start
-  claim every at in 1..result.size { after_step(result[at - 1], steps[at - 1]) == result[at] }
-  claim if result.size <= steps.size {
-    after_step(result[result.size - 1], steps[result.size - 1]) is none
+fn replace_sets(thread: Thread, given: NewSets) -> StepResult {
+  before = thread.sets
+  after = given.applied_to(before)
+  gained = after.inheritable & ~before.inheritable
+  unpermitted = if has(before.effective, cap_setpcap) { 0 } else { gained & ~before.permitted }
+  faults = fault_of(after.permitted & ~before.permitted, :permitted_grows)
+    + fault_of(after.effective & ~after.permitted, :effective_unpermitted)
+    + fault_of(gained & ~before.bounding, :inheritable_unbounded)
+    + fault_of(unpermitted, :inheritable_unpermitted)
+  if not faults.is_empty() { return :failed(faults) }
+
+  :done(Thread { ..thread, sets: after })
+}
+
+fn raise_ambient(thread: Thread, raised: Mask) -> StepResult {
+  sets = thread.sets
+  faults = fault_of(raised & ~(sets.permitted & sets.inheritable), :ambient_unheld)
+    + fault_if(has_secure_bit(thread, :no_cap_ambient_raise), :raising_is_off)
+  if not faults.is_empty() { return :failed(faults) }
+
+  :done(Thread { ..thread, sets: Sets { ..sets, ambient: sets.ambient | raised } })
+}
+
+fn set_keep_caps(thread: Thread) -> StepResult {
+  if has_secure_bit(thread, :keep_caps_locked) {
+    return :failed([Fault { cause: :keep_caps_is_locked }])
+  }
+
+  :done(Thread { ..thread, secure_bits: thread.secure_bits | SecureBit.keep_caps.mask })
+}
+
+pub fn take_step(thread: Thread, step: Step) -> StepResult {
+  match step {
+    :exec(file) => run_exec(thread, file)
+    :user(id) => change_user(thread, id)
+    :drop(dropped) => drop_from_bounding(thread, dropped)
+    :caps(given) => replace_sets(thread, given)
+    :raise(raised) => raise_ambient(thread, raised)
+    :keep_caps => set_keep_caps(thread)
+    :no_new_privs => :done(Thread { ..thread, no_new_privs: true })
+  }
+}
+
+pub data Launch {
+  threads: List<Thread>,     // The thread at the start, and then after each step that's done.
+  faults: List<Fault> = [],  // Why the next step fails, if there is one.
+}
+
+// Takes the steps in order, up to the first that fails.
+pub fn follow(start: Thread, steps: [Step]) -> Launch {
+  claim 1 <= result.threads.size <= steps.size + 1 and result.threads[0] == start
+  claim every at in 1..result.threads.size {
+    take_step(result.threads[at - 1], steps[at - 1]) == :done(result.threads[at])
+  }
+
+  claim if result.threads.size <= steps.size {
+    take_step(result.threads[result.threads.size - 1], steps[result.threads.size - 1])
+      == :failed(result.faults)
   }
 
   var threads: List<Thread> = [start]
   for at, step in steps {
-    threads.push(after_step(threads[at], step) else return threads)
+    match take_step(threads[at], step) {
+      :done(thread) => threads.push(thread)
+      :failed(faults) => return Launch { threads, faults }
+    }
   }
 
-  threads
+  Launch { threads }
 }

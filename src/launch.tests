@@ -18,9 +18,13 @@ fn thread_of(sets: Sets, real_user: u32 = 7, effective_user: u32 = 7, bits: u32 
   Thread { sets, real_user, effective_user, secure_bits: bits }
 }
 
+fn after_step(thread: Thread, step: Step) -> Thread? {
+  if take_step(thread, step) is :done(after) { after } else { none }
+}
+
 fn expect_faults(thread: Thread, step: Step, expected: [(Cause, Mask)]) {
-  expect after_step(thread, step) is none
-  expect faults(thread, step).map(fault => (fault.cause, fault.capabilities)) == expected
+  faults = expected.map(((cause, capabilities)) => Fault { cause, capabilities })
+  expect take_step(thread, step) == :failed(faults)
 }
 
 test "an exec updates the effective user, and clears keep_caps even if it's locked" {
@@ -145,7 +149,9 @@ test "keep-caps sets its bit, unless that's locked" {
 test "a launch stops at the first step that fails" {
   start = thread_of(held)
   flagged = Thread { ..start, no_new_privs: true }
-  expect follow(start, []) == [start]
-  expect follow(start, [:no_new_privs, :no_new_privs]) == [start, flagged, flagged]
-  expect follow(start, [:no_new_privs, :drop(1), :keep_caps]) == [start, flagged]
+  expect follow(start, []) == Launch { threads: [start] }
+  expect follow(start, [:no_new_privs, :no_new_privs])
+    == Launch { threads: [start, flagged, flagged] }
+  expect follow(start, [:no_new_privs, :drop(1), :keep_caps])
+    == Launch { threads: [start, flagged], faults: [Fault { cause: :needs_setpcap }] }
 }

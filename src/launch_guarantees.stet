@@ -4,7 +4,7 @@ must be proved
 
 import ./capabilities { Mask, has }
 import ./exec { Exec, File, Sets, Thread, UserId }
-import ./launch { NewSets, Step, after_step, follow }
+import ./launch { NewSets, Step, StepResult, follow, take_step }
 import ./packed
 import ./reference
 
@@ -42,26 +42,26 @@ spec fn is_confined(earlier: Thread, later: Thread) -> Bool {
 // Rule 3: the sets stay within each other, and bounding doesn't grow
 
 // A Thread is also checked as it's built, so this says that no step ever fails that check.
-pub fn every_step_leaves_a_real_thread(before: Thread, step: Step) -> Thread? {
+pub fn every_step_leaves_a_real_thread(before: Thread, step: Step) -> StepResult {
   claim never panics
   claim terminates
-  claim if result is some(after) {
+  claim if result is :done(after) {
     is_within(after.sets.ambient, after.sets.permitted & after.sets.inheritable)
       and is_within(after.sets.effective, after.sets.permitted)
       and is_within(after.sets.bounding, before.sets.bounding)
   }
 
-  after_step(before, step)
+  take_step(before, step)
 }
 
 // Rule 8: no run of steps escapes no_new_privs
 
 pub proof fn the_step_sets_no_new_privs(before: Thread) {
-  claim after_step(before, :no_new_privs) is some(after) and after.no_new_privs
+  claim take_step(before, :no_new_privs) is :done(after) and after.no_new_privs
 }
 
 proof fn a_step_stays_confined(earlier: Thread, before: Thread, step: Step, after: Thread) {
-  require is_confined(earlier, before), after_step(before, step) == after
+  require is_confined(earlier, before), take_step(before, step) == :done(after)
 
   claim is_confined(earlier, after)
 }
@@ -72,13 +72,13 @@ pub proof fn no_run_of_steps_escapes_no_new_privs(
   earlier: Size,
   later: Size,
 ) {
-  require earlier <= later < follow(start, steps).size
-  require follow(start, steps)[earlier].no_new_privs
-  claim is_confined(follow(start, steps)[earlier], follow(start, steps)[later])
+  require earlier <= later < follow(start, steps).threads.size
+  require follow(start, steps).threads[earlier].no_new_privs
+  claim is_confined(follow(start, steps).threads[earlier], follow(start, steps).threads[later])
   decreases later
 
   if later == earlier { return }
-  threads = follow(start, steps)
+  threads = follow(start, steps).threads
   no_run_of_steps_escapes_no_new_privs(start, steps, earlier, later - 1)
   a_step_stays_confined(threads[earlier], threads[later - 1], steps[later - 1], threads[later])
 }
@@ -86,7 +86,7 @@ pub proof fn no_run_of_steps_escapes_no_new_privs(
 // Rule 9: an exec in a launch gives what `predict` does
 
 pub proof fn an_exec_gives_what_is_predicted(thread: Thread, file: File, after: Thread) {
-  require after_step(thread, :exec(file)) == after
+  require take_step(thread, :exec(file)) == :done(after)
 
   claim packed.predict(Exec { thread, file }) == :runs(after.sets)
   claim after.real_user == thread.real_user
@@ -97,7 +97,7 @@ pub proof fn an_exec_gives_what_is_predicted(thread: Thread, file: File, after: 
 
 // main.stet claims that a launch is only given valid users, so it never has any other.
 pub proof fn no_step_makes_up_an_invalid_user(before: Thread, step: Step, after: Thread) {
-  require after_step(before, step) == after, before.has_valid_users(), step.has_valid_users()
+  require take_step(before, step) == :done(after), before.has_valid_users(), step.has_valid_users()
 
   claim after.has_valid_users()
 }
@@ -107,7 +107,7 @@ pub proof fn no_step_makes_up_an_invalid_user(before: Thread, step: Step, after:
 // No claim here holds because steps are refused that shouldn't be.
 pub proof fn a_step_fails_just_when_its_rule_says(thread: Thread, step: Step) {
   spec sets = thread.sets
-  claim (after_step(thread, step) is none) == match step {
+  claim (take_step(thread, step) is :failed(_)) == match step {
     :exec(file) => packed.predict(Exec { thread, file }) is :refused(_)
     :user(id) =>
       not (has(sets.effective, 7) or id == thread.real_user or id == thread.effective_user)
@@ -121,7 +121,7 @@ pub proof fn a_step_fails_just_when_its_rule_says(thread: Thread, step: Step) {
 }
 
 pub proof fn only_an_exec_adds_to_permitted(before: Thread, step: Step, after: Thread) {
-  require after_step(before, step) == after, step is not :exec(_)
+  require take_step(before, step) == :done(after), step is not :exec(_)
 
   claim is_within(after.sets.permitted, before.sets.permitted)
 }

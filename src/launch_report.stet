@@ -1,7 +1,6 @@
 // The text that `launch` prints.
-import ./exec { Exec, SetName, Sets, Thread }
-import ./launch { Fault }
-import ./packed
+import ./exec { Exec, Outcome, SetName, Sets, Thread }
+import ./launch { Fault, Launch }
 import ./report
 import ./script { Line }
 import ./set_text
@@ -10,37 +9,43 @@ import ./set_text
 pub data Transcript { output: Text = "", messages: List<Text> = [], has_failed: Bool = false }
 
 pub fn describe_launch(start: Thread, lines: [Line]) -> Transcript {
-  threads = launch.follow(start, lines.map(line => line.step))
+  Launch { threads, faults } = launch.follow(start, lines.map(line => line.step))
+  steps_done = threads.size - 1
   var transcript = Transcript {}
-  for at, line in lines.first_items(threads.size) {
-    transcript.add_step(line, threads[at], threads.get(at + 1))
-  }
+  for at, line in lines[..steps_done] { transcript.add_step(line, threads[at], threads[at + 1]) }
 
-  last = threads[threads.size - 1]
+  last = threads[steps_done]
+  if lines.get(steps_done) is some(line) { transcript.add_failed_step(line, last, faults) }
   transcript.output.add("\nuid {last.real_user} euid {last.effective_user}\n")
   transcript.output.add(report.describe_masks(last.sets))
   transcript
 }
 
-// There's no thread after a step that fails.
-fn Transcript.add_step(edit self, line: Line, before: Thread, after: Thread?) {
+fn Transcript.add_step(edit self, line: Line, before: Thread, after: Thread) {
+  @output.add("line {line.number}: {script.first_word(line.step)}\n")
+  @output.add(describe_changes(before.sets, after.sets))
+  if line.step is :exec(file) {
+    @add_warnings(line, Exec { thread: before, file }, :runs(after.sets))
+  }
+}
+
+fn Transcript.add_failed_step(edit self, line: Line, before: Thread, faults: [Fault]) {
   word = script.first_word(line.step)
-  @output.add("line {line.number}: {word}\n")
-  if after is some(thread) {
-    @output.add(describe_changes(before.sets, thread.sets))
-  } else {
-    @output.add("  fails with EPERM\n")
-    @has_failed = true
-    for fault in launch.faults(before, line.step) {
-      @messages.push("line {line.number}: {word} fails, since {describe_fault(fault)}")
-    }
+  @output.add("line {line.number}: {word}\n  fails with EPERM\n")
+  @has_failed = true
+  for fault in faults {
+    @messages.push("line {line.number}: {word} fails, since {describe_fault(fault)}")
   }
 
+  // A refused exec has just one fault, whose capabilities are the missing ones.
   if line.step is :exec(file) {
-    exec = Exec { thread: before, file }
-    for warning in report.warnings(exec, packed.predict(exec)) {
-      @messages.push("line {line.number}: warning: {warning}")
-    }
+    @add_warnings(line, Exec { thread: before, file }, :refused(faults[0].capabilities))
+  }
+}
+
+fn Transcript.add_warnings(edit self, line: Line, exec: Exec, outcome: Outcome) {
+  for warning in report.warnings(exec, outcome) {
+    @messages.push("line {line.number}: warning: {warning}")
   }
 }
 

@@ -1,6 +1,6 @@
 // Where Linux is known to differ from a prediction. The command warns of each, and a policy checker
 // can ask.
-import ./exec { Exec }
+import ./exec { Exec, Outcome }
 import ./names { all_named }
 import ./packed
 
@@ -10,10 +10,13 @@ pub type Difference =
   | may_keep_ambient
   | ignores_unnamed_bits  // The exec is only refused for capabilities that have no name.
 
-// An exec never has both, since only a file whose capabilities count can be refused.
-pub fn difference(exec: Exec) -> Difference? {
+pub fn difference(exec: Exec) -> Difference? { difference_from(exec, packed.predict(exec)) }
+
+// For a caller that already has the exec's outcome. An exec never has both differences, since only
+// a file whose capabilities count can be refused.
+pub inline fn difference_from(exec: Exec, outcome: Outcome) -> Difference? {
   if may_keep_ambient(exec) { return :may_keep_ambient }
-  :refused(missing) = packed.predict(exec) else return none
+  :refused(missing) = outcome else return none
   if missing & all_named == 0 { :ignores_unnamed_bits } else { none }
 }
 

@@ -44,7 +44,7 @@ pub fn warnings(exec: Exec, outcome: Outcome) -> List<Text> {
     )
   }
 
-  if linux.difference(exec) is some(difference) {
+  if linux.difference_from(exec, outcome) is some(difference) {
     found.push(match difference {
       :may_keep_ambient if exec.file.is_nosuid =>
         "on a nosuid mount, Linux keeps the ambient set, and these stay permitted and effective: "
