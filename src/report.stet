@@ -45,20 +45,28 @@ pub fn warnings(exec: Exec, outcome: Outcome) -> List<Text> {
   }
 
   if linux.difference_from(exec, outcome) is some(difference) {
-    found.push(match difference {
-      :may_keep_ambient if exec.file.is_nosuid =>
-        "on a nosuid mount, Linux keeps the ambient set, and these stay permitted and effective: "
-          + set_text.spelled_out(exec.thread.sets.ambient)
-      :may_keep_ambient =>
-        "if the setuid or setgid bit changes no id, Linux keeps the ambient set, and these stay "
-          + "permitted and effective: {set_text.spelled_out(exec.thread.sets.ambient)}"
-      :ignores_unnamed_bits =>
-        "Linux ignores a file's capabilities that it doesn't know, so the exec runs on a kernel "
-          + "that knows none of these. To predict that, take them out of --file-permitted."
-    })
+    found.push(describe_difference(exec, difference))
   }
 
   found
+}
+
+fn describe_difference(exec: Exec, difference: linux.Difference) -> Text {
+  match difference {
+    :may_keep_ambient => {
+      condition = if exec.file.is_nosuid {
+        "on a nosuid mount"
+      } else {
+        "if the setuid or setgid bit changes no id"
+      }
+
+      "{condition}, Linux keeps the ambient set, and these stay permitted and effective: "
+        + set_text.spelled_out(exec.thread.sets.ambient)
+    }
+    :ignores_unnamed_bits =>
+      "Linux ignores a file's capabilities that it doesn't know, so the exec runs on a kernel "
+        + "that knows none of these. To predict that, take them out of --file-permitted."
+  }
 }
 
 // A bit with no name is only worth explaining if some input has it. Otherwise it's in no set.
