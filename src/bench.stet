@@ -2,8 +2,8 @@
 import cores
 import random { Rng }
 import extra/timing
-import ./capabilities { Mask }
-import ./exec { Exec, File, Outcome, Sets, Thread, UserId, root }
+import ./exec { Exec, Outcome }
+import ./generator
 import ./packed
 import ./reference
 
@@ -15,56 +15,6 @@ const batch_size = 4096
 
 // Each batch is timed once, unless that would give too few rounds for a steady median.
 const min_rounds = 30
-
-// About one bit in eight.
-inline fn sparse_mask(edit rng: Rng) -> Mask { rng.next() & rng.next() & rng.next() }
-
-inline fn any_user(edit rng: Rng) -> UserId {
-  if rng.chance(0.3) { root } else { 1000 }
-}
-
-inline fn any_thread(edit rng: Rng) -> Thread {
-  permitted = rng.next()
-  inheritable = rng.next()
-  sets = Sets {
-    permitted,
-    effective: permitted & rng.next(),
-    inheritable,
-    bounding: ~sparse_mask(edit rng),
-    ambient: permitted & inheritable & rng.next(),
-  }
-
-  Thread {
-    sets,
-    real_user: any_user(edit rng),
-    effective_user: any_user(edit rng),
-    secure_bits: u32(rng.below(256)),
-  }
-}
-
-inline fn any_file(edit rng: Rng) -> File {
-  has_capabilities = rng.chance(0.4)
-
-  File {
-    has_capabilities,
-    permitted: if has_capabilities { sparse_mask(edit rng) } else { 0 },
-    inheritable: if has_capabilities { sparse_mask(edit rng) } else { 0 },
-    is_effective: has_capabilities and rng.chance(0.5),
-    owner: any_user(edit rng),
-    is_setuid: rng.chance(0.25),
-    is_setgid: rng.chance(0.1),
-  }
-}
-
-// The kinds of exec are mixed at random, so that the processor can't learn their order.
-pub inline fn any_exec(edit rng: Rng) -> Exec {
-  Exec { thread: any_thread(edit rng), file: any_file(edit rng) }
-}
-
-// Returns all the execs that a run with this count and seed is timed on.
-pub fn generate(count: Count, seed: u64) -> List<Exec> {
-  Stretch { rng: random.new(seed), size: count }.execs()
-}
 
 // The times are in nanoseconds for one exec, and there's one for each round.
 data Results { refused: Int = 0, reference_ns: List<F64> = [], packed_ns: List<F64> = [] }
@@ -131,15 +81,12 @@ fn Stretch.next_batch(edit self) -> Stretch? {
   if @size == 0 { return none }
   batch = Stretch { ..self, size: min(@size, batch_size) }
   var rng = @rng
-  for _ in 0..batch.size { _ = any_exec(edit rng) }
+  for _ in 0..batch.size { _ = generator.any_exec(edit rng) }
   self = Stretch { rng, size: @size - batch.size, batch_number: @batch_number + 1 }
   batch
 }
 
-fn Stretch.execs(self) -> List<Exec> {
-  var rng = @rng
-  List.filled_by(@size, _ => any_exec(edit rng))
-}
+fn Stretch.execs(self) -> List<Exec> { generator.execs_from(@rng, @size) }
 
 // Each core times its own batches, so the figures are still those of one core.
 fn measure_all(

@@ -1,37 +1,11 @@
 import runtime
 import sim
 import tasks
-import ./exec { SetName }
-import ./helpers { on_nosuid, with_no_new_privs }
-import ./reference { RootRule, Rule }
-
-test "a seed gives the same execs each time" {
-  expect generate(20, 1) == generate(20, 1)
-  expect generate(20, 1) != generate(20, 2)
-}
-
-test "no generated exec has no_new_privs or nosuid, so a seed keeps the execs that it always had" {
-  expect generate(500, 1).all(exec => not exec.thread.no_new_privs and not exec.file.is_nosuid)
-}
-
-test "the generated execs reach every rule, and both outcomes" {
-  execs = generate(500, 1)
-  for rule in Rule.all {
-    tried = match rule {
-      :withheld => execs.map(exec => with_no_new_privs(exec))
-      :ignored_on_nosuid | :flag_ignored => execs.map(exec => on_nosuid(exec))
-      else => execs
-    }
-
-    expect tried.any(exec => SetName.all.any(name => reference.rule(exec, name, 0) == rule))
-  }
-
-  for rule in RootRule.all { expect execs.any(exec => reference.root_rule(exec) == rule) }
-  expect 0 < measure_all(500, 1, reference.predict_all, packed.predict_all).refused < 100
-}
+import ./exec { Sets }
+import ./generator { generate }
 
 test "a run in batches covers the same execs as one list, in enough rounds" {
-  count: Count = each(1, 4095, 4096, 4097, 9000)
+  count: Count = each(1, 500, 4095, 4096, 4097, 9000)
   results = measure_all(count, 5, reference.predict_all, packed.predict_all)
   expect results.refused == generate(count, 5).count(exec => packed.predict(exec) is :refused(_))
   expect results.reference_ns.size == results.packed_ns.size >= min_rounds
@@ -96,8 +70,7 @@ test "the report has each version's true time and rate, at any count"
     (4096, "164 us", "41.0 us", 30),
     (5000, "100 us", "25.0 us", 31),
   )
-  text =
-    run_with(u32(count), 1, execs => predict_taking(40, execs), execs => predict_taking(10, execs))
+  text = run_with(count, 1, execs => predict_taking(40, execs), execs => predict_taking(10, execs))
 
   rows = text.lines().map(line => line.words().list().join(" "))
   expect rows.has("reference {reference_call} {reference_call} 0.0% {rounds} 25.0 Mexecs/s")

@@ -1,6 +1,6 @@
 // The `bench` command.
 import server/scenarios { run_command }
-import ./bench
+import ./generator
 import ./main { rejection, with_tool }
 import ./packed
 
@@ -15,7 +15,7 @@ test "bench reports on both versions" with scenarios {
 
 test "bench generates its execs from the seed that it's given" with scenarios {
   seed: u64 = each(1, 2)
-  refused = bench.generate(200, seed).count(exec => packed.predict(exec) is :refused(_))
+  refused = generator.generate(200, seed).count(exec => packed.predict(exec) is :refused(_))
   with_tool(() => {
     expect run_command("bench --count 200 --seed {seed}").stdout
       .starts_with("execs: 200 from seed {seed}, with {refused} refused\n")

@@ -1,5 +1,5 @@
-import ./bench
 import ./exec { File, Thread }
+import ./generator
 
 // Across their 64 bits, these masks have every combination of six yes-or-no facts.
 const columns: [Mask; 6] = [
@@ -44,6 +44,6 @@ test "agrees with the reference on every kind of bit, user and file" {
 }
 
 test "a list that's long enough for several cores keeps its order" {
-  execs = bench.generate(min_parallel_execs + 1, 1)
+  execs = generator.generate(min_parallel_execs + 1, 1)
   expect predict_all(execs) == execs.map(exec => predict(exec))
 }

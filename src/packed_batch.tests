@@ -1,6 +1,6 @@
 import sim
 import tasks
-import ./bench
+import ./generator
 import ./helpers { on_nosuid, with_no_new_privs }
 import ./packed
 
@@ -22,14 +22,14 @@ test "a batch gives the reference's answers" (execs: List<Exec>) {
 
 test "a batch keeps its order across blocks and chunks" {
   chunk = blocks_per_chunk * block_size
-  execs = bench.generate(u32(chunk + 65), 2)[..each(0, 1, 63, 64, 65, chunk, chunk + 65)]
+  execs = generator.generate(chunk + 65, 2)[..each(0, 1, 63, 64, 65, chunk, chunk + 65)]
   var batch = batch_of(execs)
   expect outcomes_of(edit batch) == execs.map(exec => packed.predict(exec))
 }
 
 test "no_new_privs cuts just the execs that have it, however many share a block" {
   spacing = each(1, 2, 63, 150)
-  var execs = bench.generate(300, 5)
+  var execs = generator.generate(300, 5)
   for at, edit exec in execs {
     if at % spacing == 0 { exec = with_no_new_privs(exec) }
   }
@@ -40,7 +40,7 @@ test "no_new_privs cuts just the execs that have it, however many share a block"
 
 test "a nosuid mount covers just the execs that are on it, however many share a block" {
   spacing = each(1, 2, 63, 150)
-  var execs = bench.generate(300, 5)
+  var execs = generator.generate(300, 5)
   for at, edit exec in execs {
     if at % 3 == 0 { exec = with_no_new_privs(exec) }
     if at % spacing == 0 { exec = on_nosuid(exec) }
@@ -52,7 +52,7 @@ test "a nosuid mount covers just the execs that are on it, however many share a 
 
 test "a batch can grow between predictions" {
   var batch = Batch.new(), expected = List<Outcome>()
-  for exec in bench.generate(130, 3) {
+  for exec in generator.generate(130, 3) {
     batch.add(exec)
     expected.push(packed.predict(exec))
     expect outcomes_of(edit batch) == expected
@@ -60,7 +60,7 @@ test "a batch can grow between predictions" {
 }
 
 test "earlier answers can still be read while more execs are added" {
-  execs = bench.generate(200, 4)
+  execs = generator.generate(200, 4)
   predicted = each(1, 63, 64, 65)
   var batch = batch_of(execs[..predicted])
   batch.predict_all()
@@ -72,7 +72,7 @@ test "earlier answers can still be read while more execs are added" {
 
 // Its lane holds a stale answer, which could pass for a real one.
 test "asking for an exec that was added after the last prediction panics" {
-  execs = bench.generate(66, 4)
+  execs = generator.generate(66, 4)
   predicted = each(0, 1, 64, 65)
   var batch = batch_of(execs[..predicted])
   batch.predict_all()

@@ -1,8 +1,8 @@
 // A policy checker's load: a million execs, put through the packed version 200 times. It's a script
 // because a test's parallel loops run on one thread. Each way of doing it is timed, and checked.
 import random
-import /src/bench
 import /src/exec { Exec, Outcome }
+import /src/generator
 import /src/packed
 import /src/packed_batch { Batch }
 
@@ -16,17 +16,17 @@ fn check(exec: Exec, outcome: Outcome) {
 
 fn run_as_batch() {
   var rng = random.new(seed), batch = Batch.new()
-  for _ in 0..exec_count { batch.add(bench.any_exec(edit rng)) }
+  for _ in 0..exec_count { batch.add(generator.any_exec(edit rng)) }
   start = Clock.monotonic()
   for _ in 0..passes { batch.predict_all() }
   Console.print("as a Batch: {passes} passes in {Clock.monotonic() - start}")
 
   rng = random.new(seed)
-  for index in 0..exec_count { check(bench.any_exec(edit rng), batch.outcome(index)) }
+  for index in 0..exec_count { check(generator.any_exec(edit rng), batch.outcome(index)) }
 }
 
 fn run_as_list() {
-  execs = bench.generate(exec_count, seed)
+  execs = generator.generate(exec_count, seed)
   start = Clock.monotonic()
   for pass in 0..passes { check(execs[pass], packed.predict_all(execs)[pass]) }
   Console.print("as a List: {passes} passes in {Clock.monotonic() - start}")
