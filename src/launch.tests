@@ -1,7 +1,13 @@
-// The ticket's rules for each step, worked out by hand.
+// The rules that NOTES.md gives for each step, worked out by hand.
 
 const setuid: Mask = 0x80
 const setpcap: Mask = 0x100
+
+// The secure-bits that a step reads.
+const no_setuid_fixup: u32 = 0x04
+const keep_caps: u32 = 0x10
+const keep_caps_locked: u32 = 0x20
+const no_cap_ambient_raise: u32 = 0x40
 
 // Capability 0 is ambient, 1 is effective, 2 is only permitted, and 4 is outside the bounding set.
 const held = Sets {
@@ -30,7 +36,7 @@ fn expect_faults(thread: Thread, step: Step, expected: [(Cause, Mask)]) {
 test "an exec updates the effective user, and clears keep_caps even if it's locked" {
   file = File { is_setuid: true, owner: 33 }
   expect after_step(thread_of(held, bits: 0xff), :exec(file))
-    == thread_of(Sets { inheritable: 1, bounding: 0b01111 }, 7, 33, 0xef)
+    == thread_of(Sets { inheritable: 1, bounding: 0b01111 }, 7, 33, 0xff & ~keep_caps)
 }
 
 test "a refused exec names what the file lacks" {
@@ -68,7 +74,8 @@ test "leaving root empties ambient, and the rest unless keep_caps is on" {
     == thread_of(Sets { ..held, permitted: 0, effective: 0, ambient: 0 }, 9, 9)
 
   kept = Sets { ..held, effective: if effective == 0 { 0 } else { held.effective }, ambient: 0 }
-  expect after_step(thread_of(held, real, effective, 0x10), :user(9)) == thread_of(kept, 9, 9, 0x10)
+  expect after_step(thread_of(held, real, effective, keep_caps), :user(9))
+    == thread_of(kept, 9, 9, keep_caps)
 }
 
 test "effective becomes permitted only when the effective user becomes root" {
@@ -80,7 +87,8 @@ test "effective becomes permitted only when the effective user becomes root" {
 
 test "under no_setuid_fixup, changing user leaves the sets alone" {
   (from, to) = each((u32(0), u32(7)), (7, 0))
-  expect after_step(thread_of(held, from, from, 4), :user(to)) == thread_of(held, to, to, 4)
+  expect after_step(thread_of(held, from, from, no_setuid_fixup), :user(to))
+    == thread_of(held, to, to, no_setuid_fixup)
 }
 
 test "dropping needs setpcap to be effective, and changes only bounding" {
@@ -138,12 +146,17 @@ test "raising takes what's both permitted and inheritable, unless it's turned of
   sets = Sets { permitted: 0b0111, inheritable: 0b1011, ambient: 0b0001 }
   expect after_step(thread_of(sets), :raise(0b0010)) == thread_of(Sets { ..sets, ambient: 0b0011 })
   expect_faults(thread_of(sets), :raise(0b1110), [(:ambient_unheld, 0b1100)])
-  expect_faults(thread_of(sets, bits: 0x40), :raise(each(0, 0b0010)), [(:raising_is_off, 0)])
+  turned_off = thread_of(sets, bits: no_cap_ambient_raise)
+  expect_faults(turned_off, :raise(each(0, 0b0010)), [(:raising_is_off, 0)])
 }
 
 test "keep-caps sets its bit, unless that's locked" {
-  expect after_step(thread_of(held, bits: 0xcf), :keep_caps) == thread_of(held, bits: 0xdf)
-  expect_faults(thread_of(held, bits: each(0x20, 0x30)), :keep_caps, [(:keep_caps_is_locked, 0)])
+  others = 0xff & ~(keep_caps | keep_caps_locked)
+  expect after_step(thread_of(held, bits: others), :keep_caps)
+    == thread_of(held, bits: others | keep_caps)
+
+  locked = thread_of(held, bits: keep_caps_locked | each(0, keep_caps))
+  expect_faults(locked, :keep_caps, [(:keep_caps_is_locked, 0)])
 }
 
 test "a launch stops at the first step that fails" {

@@ -1,10 +1,23 @@
-// Compares whole launches with a model that's written from the ticket's words, on sets of numbers.
+// Compares whole launches with a model that's written from NOTES.md's rules, on sets of numbers.
 import random { Rng }
 import ./capabilities { Mask }
 import ./exec { File }
 import ./reference
 
 type Bits = Set<Int>
+
+// The model has its own numbers for root and each bit, so that a slip in the code's is caught.
+const root_id: u32 = 0
+
+// Capabilities, from <linux/capability.h>.
+const setuid = 7
+const setpcap = 8
+
+// Secure-bits, from <linux/securebits.h>.
+const no_setuid_fixup = 2
+const keep_caps = 4
+const keep_caps_locked = 5
+const no_cap_ambient_raise = 6
 
 data Model {
   permitted: Bits,
@@ -63,23 +76,23 @@ fn Model.exec(edit self, given: File) -> Bool {
   @effective = bits_of(uncut.effective).intersection(@permitted)
   @ambient = bits_of(uncut.ambient)
   @euid = if is_cut { @uid } else { acting }
-  @secure_bits.retain(bit => bit != 4)
+  @secure_bits.retain(bit => bit != keep_caps)
   true
 }
 
 fn Model.user(edit self, id: u32) -> Bool {
-  if not @effective.has(7) and not [@uid, @euid].has(id) { return false }
-  if not @secure_bits.has(2) {
-    if [@uid, @euid].has(0) and id != 0 {
+  if not @effective.has(setuid) and not [@uid, @euid].has(id) { return false }
+  if not @secure_bits.has(no_setuid_fixup) {
+    if [@uid, @euid].has(root_id) and id != root_id {
       @ambient = Set()
-      if not @secure_bits.has(4) {
+      if not @secure_bits.has(keep_caps) {
         @permitted = Set()
         @effective = Set()
       }
     }
 
-    if @euid != id and @euid == 0 { @effective = Set() }
-    if @euid != id and id == 0 { @effective = @permitted }
+    if @euid != id and @euid == root_id { @effective = Set() }
+    if @euid != id and id == root_id { @effective = @permitted }
   }
 
   @uid = id
@@ -93,7 +106,9 @@ fn Model.caps(edit self, given: launch.NewSets) -> Bool {
   inheritable = given.inheritable.map(mask => bits_of(mask)) else @inheritable
   if not @permitted.has_all(permitted) or not permitted.has_all(effective) { return false }
   for bit in inheritable.difference(@inheritable) {
-    if not @bounding.has(bit) or not (@permitted.has(bit) or @effective.has(8)) { return false }
+    if not @bounding.has(bit) or not (@permitted.has(bit) or @effective.has(setpcap)) {
+      return false
+    }
   }
 
   self = Model {
@@ -113,17 +128,17 @@ fn Model.step(edit self, step: launch.Step) -> Bool {
     :user(id) => return @user(id)
     :caps(given) => return @caps(given)
     :drop(mask) => {
-      if not @effective.has(8) { return false }
+      if not @effective.has(setpcap) { return false }
       @bounding = @bounding.difference(bits_of(mask))
     }
     :raise(mask) => {
       is_held = @permitted.has_all(bits_of(mask)) and @inheritable.has_all(bits_of(mask))
-      if not is_held or @secure_bits.has(6) { return false }
+      if not is_held or @secure_bits.has(no_cap_ambient_raise) { return false }
       @ambient = @ambient.union(bits_of(mask))
     }
     :keep_caps => {
-      if @secure_bits.has(5) { return false }
-      @secure_bits.add(4)
+      if @secure_bits.has(keep_caps_locked) { return false }
+      @secure_bits.add(keep_caps)
     }
     :no_new_privs => @no_new_privs = true
   }
