@@ -61,7 +61,7 @@ test "each bit is listed once, under its rule, and those marked as held make up 
   check_report(exec)
 }
 
-test "so it is when the sets are dense and mixed" {
+test "each bit of dense and mixed sets is listed once, under its rule" {
   for exec in mixed_execs(50, 6) { check_report(exec) }
 }
 

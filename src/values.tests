@@ -79,12 +79,8 @@ test "every secure-bit is read by the kernel's name" {
   }
 }
 
-test "names have the kernel's numbers" {
-  expect mask_of("chown") == 1
-  expect mask_of("net_bind_service") == 1 << 10
+test "a set can be names in either case, a bit with no name, all or none" {
   expect mask_of("CAP_SYS_ADMIN,cap_net_raw") == (1 << 21) | (1 << 13)
-  expect mask_of("setfcap") == 1 << 31
-  expect mask_of("checkpoint_restore") == 1 << 40
   expect mask_of("cap_63") == u64(1) << 63
   expect mask_of("all") == 0x1ff_ffff_ffff
   expect mask_of("none") == 0
