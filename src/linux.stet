@@ -10,12 +10,19 @@ pub type Difference =
   | may_keep_ambient
   | ignores_unnamed_bits  // The exec is only refused for capabilities that have no name.
 
-pub fn difference(exec: Exec) -> Difference? { difference_from(exec, packed.predict(exec)) }
+// An exec never has both, since only a file whose capabilities count can be refused.
+pub fn difference(exec: Exec) -> Difference? {
+  if may_keep_ambient(exec) { :may_keep_ambient } else { refusal_difference(packed.predict(exec)) }
+}
 
-// For a caller that already has the exec's outcome. An exec never has both differences, since only
-// a file whose capabilities count can be refused.
-pub inline fn difference_from(exec: Exec, outcome: Outcome) -> Difference? {
-  if may_keep_ambient(exec) { return :may_keep_ambient }
+// For a caller that already has the outcome. `difference` is faster for not always working it out.
+pub fn difference_from(exec: Exec, outcome: Outcome) -> Difference? {
+  claim if outcome == packed.predict(exec) { result == difference(exec) }
+
+  if may_keep_ambient(exec) { :may_keep_ambient } else { refusal_difference(outcome) }
+}
+
+fn refusal_difference(outcome: Outcome) -> Difference? {
   :refused(missing) = outcome else return none
   if missing & all_named == 0 { :ignores_unnamed_bits } else { none }
 }
