@@ -1,19 +1,20 @@
 # execcaps
 
-Predicts the five capability sets that a Linux thread holds after exec, and gives the rule behind
-each bit. It can also follow a thread through a whole launch. It only calculates: it runs nothing, and
-opens no file.
+Linux splits root's powers into capabilities, and each thread has five sets of them. execcaps predicts
+what those sets will be after the thread runs a new program with exec, and gives the rule behind each
+capability. It can also follow a thread through a launcher's steps, such as a change of user. It's for
+people who harden services or write container launchers. It only calculates, so it runs nothing and
+needs no privileges.
 
-Build it with `stet build -o execcaps`.
+Build it in this folder, and ask what user 1000 gets from a program such as ping, whose file carries
+the capability net_raw:
 
-## Predicting an exec
-
-    $ ./execcaps predict --uid 1000 --permitted kill --inheritable kill --ambient kill \
-        --bounding all,-sys_admin --file-permitted net_raw,sys_admin
+    $ stet build -o execcaps
+    $ ./execcaps predict --uid 1000 --file-permitted net_raw --file-effective
     permitted    0x0000000000002000
-    effective    0x0000000000000000
-    inheritable  0x0000000000000020
-    bounding     0x000001ffffdfffff
+    effective    0x0000000000002000
+    inheritable  0x0000000000000000
+    bounding     0x000001ffffffffff
     ambient      0x0000000000000000
 
     user ids: neither the real nor the new effective user is root
@@ -21,15 +22,51 @@ Build it with `stet build -o execcaps`.
     permitted
       + permitted by the file, and in the bounding set
           net_raw
-      - offered, but outside the bounding set
-          sys_admin
-      - inheritable in the thread, but not in the file
-          kill
       - nothing grants it
           all others
 
-The other four sets follow in the same way. A `+` rule puts capabilities in the set, and a `-` rule
-keeps them out.
+    effective
+      + permitted, and the file's effective flag is set
+          net_raw
+      - not in the new permitted set
+          all others
+
+    inheritable
+      - not held before, and exec never adds to this set
+          all
+
+    bounding
+      + held before, and exec leaves this set alone
+          all
+
+    ambient
+      - not held before, and exec never adds to this set
+          all
+
+The first five lines are the new sets, as masks like those in /proc/PID/status. Below them, a `+` rule
+puts capabilities in a set, and a `-` rule keeps them out.
+
+## How far you can trust it
+
+The rules are written twice. A reference version decides each capability rule by rule, and a faster
+packed version works on 64-bit masks. These things are proved for every thread that can exist, and
+every file:
+
+- The two versions give the same answer.
+- A file that's setuid, is setgid or carries capabilities leaves the ambient set empty.
+- After an exec, ambient is within permitted and inheritable, and effective is either the new
+  permitted set or the new ambient set.
+- A file's permitted set never brings in a capability from outside the bounding set.
+- Once no_new_privs is set, no run of steps adds to the permitted set.
+
+It's only tested that the tool's rules are Linux's, and they're known to differ in the ways that
+[Limits](#limits) gives. Reading your input, printing the answer, the warnings and the exact effect of
+each step other than exec are only tested too. [What's proved](#whats-proved) and
+[What's only tested](#whats-only-tested) have the full lists.
+
+## Predicting an exec
+
+`predict` takes options that describe the thread and the file that it runs.
 
 | Option | Meaning | Default |
 |-|-|-|
@@ -45,12 +82,14 @@ keeps them out.
 | `--setgid` | The file is setgid | |
 | `--nosuid` | The file is on a nosuid mount | |
 
-A user id is from 0 to 4294967294, in a step too. 4294967295 is -1, which Linux keeps for "no user".
+A user id is from 0 to 4294967294, here and in a launch's steps. The next number, 4294967295, is -1,
+which Linux keeps for "no user".
 
 A set is a list with commas. Each item is a name (`net_raw` or `CAP_NET_RAW`), a number (`cap_41`),
-a mask (`0x3000`, or the 16 digits of /proc/PID/status), `all` or `none`. A `-` before an item takes
-it away from those before it, as in `all,-sys_admin`, so a list can't start with one. Any `--file-`
-option means that the file carries capabilities, even with an empty set.
+a mask (`0x3000`, or the 16 digits of /proc/PID/status), `none`, or `all` for the 41 capabilities
+that have names. A `-` before an item takes it away from those before it, as in `all,-sys_admin`, so a
+list can't start with one. Any `--file-` option means that the file carries capabilities, even with an
+empty set.
 
 If a list of capabilities or secure-bits can't be read, standard error names the option or the line. It
 quotes the first item that's at fault, or says that it's empty.
@@ -65,8 +104,9 @@ file's sets is listed as `- in the file, but ignored on a nosuid mount`. If the 
 what's permitted but not effective is listed as
 `- permitted, but not ambient, and a nosuid mount ignores the file's effective flag`.
 
-It exits with 0 if the exec runs, 1 if Linux would refuse it with EPERM, 2 for a wrong option or a
-thread that can't exist, and 3 if the output was lost.
+`predict` exits with 0 if the exec runs. If the exec is refused with EPERM, it names the capabilities
+that the file can't get, prints no sets, and exits with 1. It exits with 2 for a wrong option or a
+thread that can't exist, and with 3 if the output was lost.
 
 ## Following a launch
 
@@ -125,18 +165,42 @@ line anywhere, or input that can't be read, means exit code 2 and no output. The
 
 ## Limits
 
-- It follows capabilities(7). It doesn't model ptrace, user namespaces or security modules.
-- `--secure-bits` doesn't read octal, which capsh prints first. It refuses a number of two or more digits
-  that starts with 0, so write `057` in hex, as `0x2f`.
+The tool follows capabilities(7), but differs from Linux in these ways:
+
+- It doesn't model ptrace, user namespaces or security modules.
+- A thread has no saved user id, so `user 0` from `--uid 1000` fails unless setuid is effective. Linux
+  would allow it if the saved id were root.
 - Linux ignores a `#!` script's own bits and capabilities, so describe its interpreter as the file.
 - Linux keeps ambient if a setuid or setgid bit changes no id, as none does under no_new_privs. The tool
   clears it, with a warning.
 - Linux also keeps ambient if it ignores a file's bits or capabilities because of the mount. The tool
   clears it, as the spec says, with a warning.
+- After an exec with either of those warnings about ambient, on any mount, a launch's later steps can
+  fail where Linux's wouldn't.
 - Linux ignores a file's bits 41 to 63. The tool doesn't, and warns if it refuses an exec only for them.
-- Older kernels, before about 6.17, are thought to clear ambient even for an ordinary file, if the real
-  and effective users differ. The tool keeps it and gives no warning, so there it can predict too much.
-  That hasn't been tried.
+  The exit code is still 1.
+- A `caps` step can also fail on bits 41 to 63, which Linux ignores. That has no warning.
+
+Older kernels are thought to differ further. None of this has been tried, and the tool gives no warning:
+
+- Kernels before 5.8 know fewer capabilities, and are thought to run a file that the tool refuses for
+  bpf or perfmon.
+- Kernels before about 6.17 are thought to clear ambient even for an ordinary file, if the real and
+  effective users differ. The tool keeps it, so there it can predict too much.
+- Under no_new_privs, older kernels may also reset the effective user to the real one whenever the two
+  differ.
+
+The command has these limits in what it reads and prints:
+
+- `--secure-bits` doesn't read octal, which capsh prints first. It rejects a number of two or more digits
+  that starts with 0, so write `057` in hex, as `0x2f`.
+- A line of steps ends with LF or CR LF. A bare CR doesn't end one, so a comment can hide the steps
+  after it.
+- `predict` doesn't print the new effective user, or say that no_new_privs made a setuid bit do nothing.
+  `launch` prints the user.
+
+A policy checker in another project has to copy the source files, which
+[In a policy checker](#in-a-policy-checker) lists.
 
 ## Timing the two versions
 
@@ -151,6 +215,13 @@ version about 130 million. The reference (src/reference.stet) decides each capab
 with all 64 side by side in a vector. On four cores, a run of a million execs takes 35 ms and 5 MB.
 
 ## In a policy checker
+
+This project isn't a package, so a checker elsewhere copies these files from src/ into one folder:
+
+- Every checker needs capabilities.stet, secure_bits.stet, exec.stet, packed.stet, reference.stet and
+  reference_lanes.stet.
+- For a `Batch`, add packed_batch.stet and packed_batch_proof.stet.
+- For `difference`, add linux.stet and names.stet.
 
 The types are in src/exec.stet, where a `File` on a nosuid mount has `is_nosuid: true`. For one exec or
 a list, call `predict` or `predict_all` from src/packed.stet. For a large batch that you keep, a `Batch`
@@ -175,9 +246,9 @@ million execs without no_new_privs, on four cores. test/policy_checker.stet time
 
 ## What's proved
 
-These hold for every file, and for every thread whose effective set is within permitted, and whose
-ambient set is within permitted and inheritable. They're proved of the tool's rules, which differ from
-Linux's as Limits says. In those rules a thread has a real and an effective user id, but no saved one.
+The proofs hold for every file, and for every thread whose effective set is within permitted, and whose
+ambient set is within permitted and inheritable. They're about the tool's rules, which differ from
+Linux's as Limits says.
 
 Three terms are used below:
 
@@ -189,18 +260,18 @@ Three terms are used below:
 
 A file on a nosuid mount counts as an ordinary one, except where a rule mentions the mount.
 
-For any exec:
+These hold for any exec:
 
 - The packed and reference versions always give an answer, and it's the same one.
 - Either version's `predict_all` returns those same answers, in order. So does a `Batch`, for each
   exec that was added before its last `predict_all`, even after more have been added.
-- It's refused exactly when the file isn't on a nosuid mount, has the effective flag, and permits
+- The exec is refused exactly when the file isn't on a nosuid mount, has the effective flag, and permits
   a capability that's neither in the bounding set nor in both inheritable sets. The refusal has just
   those capabilities.
 - No secure-bit but noroot changes its sets. With noroot, no user id does, nor the file's owner.
 - Options that were accepted always make a thread and a file, without a panic.
 
-After an exec that isn't refused:
+These hold after an exec that isn't refused:
 
 - Ambient is empty if the file is setuid, is setgid or carries capabilities, on any mount. Otherwise
   it's unchanged.
@@ -218,7 +289,7 @@ After an exec that isn't refused:
 - If the file has no capabilities, nothing new is permitted unless noroot is off and the real or
   acting user is root.
 
-For a file on a nosuid mount:
+These hold for a file on a nosuid mount:
 
 - Its exec puts nothing in any set that an ordinary file's wouldn't, and leaves the same effective user.
 - The sets are exactly an ordinary file's, unless the exec clears an ambient set that wasn't empty.
@@ -226,7 +297,7 @@ For a file on a nosuid mount:
 - Both of these are about that one exec. Once it has cleared ambient, a launch's later steps can fail,
   or end with another effective user, where they wouldn't after an ordinary file.
 
-For the rules that `predict` chooses as its reasons:
+These hold for the rules that `predict` chooses as its reasons:
 
 - A capability gets a `+` rule exactly when it's in the set.
 - Each rule is true of its capability, and of the file as it was described, on any mount. So is the rule
@@ -236,7 +307,7 @@ For the rules that `predict` chooses as its reasons:
 - A capability is "ignored on a nosuid mount" exactly when it's in either set of a file on one, it
   isn't permitted afterwards, and the thread isn't treated as root.
 
-In any launch:
+These hold in any launch:
 
 - The steps are taken in order, up to the first that fails. Given the thread as it is by then, a step
   fails exactly when NOTES.md says.
@@ -248,7 +319,7 @@ In any launch:
 - The rest of what a step changes or keeps is only tested. That includes that `drop` and `user` take
   capabilities away, and that noroot and the locks last from one step to the next.
 
-For the command:
+These hold for the command:
 
 - `predict` and `launch` never work on a thread, a file or a step that has user id 4294967295, and no
   step makes that id up. That every lower id is accepted is only tested.
@@ -258,29 +329,29 @@ For the command:
 The other proofs start from an `Exec` value, or a `Thread` and its steps, and stop at the sets, the user
 ids and the names of the rules. They assume that memory doesn't run out, and that work on several cores
 has a plain loop's result. The claims are in src/guarantees.stet, src/launch_guarantees.stet,
-src/main.stet, src/launch.stet, src/packed.stet, src/packed_batch.stet, src/reference_lanes.stet and
-src/options.stet.
+src/main.stet, src/launch.stet, src/linux.stet, src/packed.stet, src/packed_batch.stet,
+src/reference_lanes.stet and src/options.stet.
 
 ## What's only tested
 
-- That these rules are those of capabilities(7). The cases were worked out by hand. Once, outside
+- The rules are tested against cases that were worked out by hand from capabilities(7). Once, outside
   the tests, 4,000 execs by root, with and without noroot, were compared with Linux 7.3. They differed
-  only where the report has a warning. So did 3,000 launches by root, with every step but `user`, a
-  third of them with no_new_privs. No other user id has been compared with a kernel, and nor has a
-  nosuid mount.
-- Exactly what each step but `exec` changes, and that an exec clears keep_caps and no other secure-bit.
-  Generated launches are compared with a model. Reading the steps, and what `launch` prints, are only
-  tested too.
-- That `difference` gives an answer for just the execs that get a warning about Linux.
-- Reading the options, and printing the sets, the words of each rule, the warnings and the exit code.
-  Generated execs go through the whole command. They're compared with the reference, and have to get
-  a warning where a model of Linux differs from it.
-- That secure-bits in octal are refused, and that a refusal names the right item or range. Generated
-  lists and user ids go to every option and step that takes one.
-- That each name of a capability or a secure-bit has the number that Linux's headers give it.
-- The bench: that one wrong bit stops it, that its times and rates are right on a clock that the test
-  drives, that neither version gains by going first or second, and that a seed gives the same count
-  of refusals on one, three and four cores.
+  only where the report has a warning. So were 18,000 launches by root, with every step but `user`,
+  and each matched at least up to an exec with a warning. No other user id has been compared with a
+  kernel, and nor has a nosuid mount.
+- Generated launches are compared with a model. That tests exactly what each step but `exec` changes,
+  and that an exec clears keep_caps and no other secure-bit. Reading the steps, and what `launch`
+  prints, are only tested too.
+- Generated execs go through the whole command. That tests reading the options, and printing the sets,
+  the words of each rule, the warnings and the exit code. The execs are compared with the reference,
+  and have to get a warning where a model of Linux differs from it.
+- `difference` is tested to give an answer for just the execs that get a warning about Linux.
+- Generated lists and user ids go to every option and step that takes one. That tests that secure-bits
+  in octal are rejected, and that a message about bad input names the right item or range.
+- Each name of a capability or a secure-bit is tested against the number that Linux's headers give it.
+- The bench's tests check that one wrong bit stops it, that its times and rates are right on a clock
+  that the test drives, that neither version gains by going first or second, and that a seed gives the
+  same count of refusals on one, three and four cores.
 
 ## What's checked at run time
 
